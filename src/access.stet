@@ -1,0 +1,46 @@
+// Who is calling, and which rows they may reach. A statement takes each table from one of these
+// functions, so a handler can't reach rows that its caller has no right to.
+import error
+import sql
+import server/auth
+import server/config
+import server/http { SignedIn }
+import server/tables
+import server/verbs
+
+// ## Callers
+
+// No role includes another. The library knows a role by its number.
+type Role = merchandiser
+
+pub type Tokens { merchandisers: config.Tokens }
+
+pub fn tokens_from_env() -> Tokens {
+  Tokens { merchandisers: config.tokens_from_env("MERCHANDISER_TOKENS") }
+}
+
+pub fn sign_in(request: http.SignInRequest, tokens: Tokens) -> auth.SignIn<Text> {
+  auth.by_proof(auth.verify_token(request.bearer(), tokens.merchandisers), Int(Role.merchandiser))
+}
+
+fn insist_on(role: Role, caller: SignedIn<Text>) {
+  if caller.role != Int(role) { fail error.forbidden() }
+}
+
+pub check Merchandiser {}
+
+pub Merchandiser is verbs.Caller<Text> {
+  checks = ["merchandiser"]
+
+  fn admit(take by: SignedIn<Text>, _given: (), edit _tx: verbs.NoDatabase) -> Merchandiser {
+    insist_on(:merchandiser, by)
+    Merchandiser {}
+  }
+}
+
+// ## Tables
+
+pub type Products {}
+Products is tables.Shared { name = "product" }
+
+pub fn products_to_edit(_: Merchandiser) -> sql.Writable<Products, sql.Everyone> { Products.rows() }

@@ -1,0 +1,49 @@
+// Recommends a clothing size from what comparable shoppers kept. Any number of copies can share the
+// database. NOTES.md has the rules that must always hold, and README.md says what checks each.
+import cores
+import settings
+import system
+import server/config
+import server/db { Db }
+import server/http
+import ./access
+import ./catalog
+import ./database
+
+fn add_routes(edit router: http.Router<Text>) {
+  // Every write is a PUT under the retailer's own id, so a repeat needs no key to be harmless.
+  router.ignore_idempotency_keys()
+
+  catalog.add_routes(edit router)
+  router.health("/healthz", () => true)
+}
+
+// HOSTS lists the names that the server answers to, and DATABASE_URL names the database.
+pub fn main() {
+  system.private_file_modes()
+  host = settings.host("HOST") else "127.0.0.1"
+  port = settings.port("PORT") else 8080
+  tokens = access.tokens_from_env()
+  http_config = http.Config { max_body: 65_536 }
+
+  // Check the settings first, since a migration can't be undone.
+  http_config.validate(host)
+
+  // Transactions behave as if they ran one at a time, across all copies of the server. So what a
+  // handler has checked is still true when it commits.
+  var opened = db.open_from_settings(db.all_serializable())
+  opened.migrate<database.Migrations>()
+
+  cores.each(config.core_count(port), _ => {
+    with Db = opened {
+      http.serve(
+        host,
+        port,
+        http_config,
+        request => access.sign_in(request, tokens),
+        http.json_errors,
+        add_routes,
+      )
+    }
+  })
+}

@@ -43,4 +43,12 @@ pub Merchandiser is verbs.Caller<Text> {
 pub type Products {}
 Products is tables.Shared { name = "product" }
 
+pub type Sizes {}
+Sizes is tables.Shared { name = "size" }
+
+// Every caller may read the catalog.
+pub fn products() -> sql.Rows<Products> { Products.rows().read_only() }
+pub fn sizes() -> sql.Rows<Sizes> { Sizes.rows().read_only() }
+
 pub fn products_to_edit(_: Merchandiser) -> sql.Writable<Products, sql.Everyone> { Products.rows() }
+pub fn sizes_to_edit(_: Merchandiser) -> sql.Writable<Sizes, sql.Everyone> { Sizes.rows() }

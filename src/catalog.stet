@@ -1,20 +1,28 @@
-// The products, as merchandisers describe them.
+// The products and their size charts, as merchandisers describe them.
+import error
 import json { Json }
+import sql { Row }
 import server/db { Tx }
-import server/http
+import server/http { SignedIn }
 import server/verbs { Verbs }
 import ./access { Merchandiser }
 
 pub fn add_routes(edit router: http.Router<Text>) {
   router.change("PUT /products/:id", put_product)
+  router.read("GET /products/:id", show_product)
 }
 
 // Products, purchases and shoppers go by the ids that the retailer already has for them.
 pub type RetailerId = Text where 1 <= it.size <= 200
+pub type SizeLabel = Text where 1 <= it.char_count() <= 40
 
 type Name = Text where 1 <= it.char_count() <= 200
 
-data Product is Json { name: Name, brand: Name }
+// The smallest size comes first.
+type Chart = List<SizeLabel>
+  where 1 <= it.size <= 200 and Set.of(it).size == it.size, "must have 1 to 200 different sizes"
+
+data Product is Json, Row { name: Name, brand: Name, sizes: Chart }
 
 fn put_product(caller: Merchandiser, edit tx: Tx, id: RetailerId, product: Product) {
   tx.execute("""
@@ -22,4 +30,21 @@ fn put_product(caller: Merchandiser, edit tx: Tx, id: RetailerId, product: Produ
     values ({id}, {product.name}, {product.brand})
     on conflict (id) do update set name = excluded.name, brand = excluded.brand
     """)
+
+  sizes = access.sizes_to_edit(caller)
+  tx.execute("delete from {sizes} where product_id = {id} and label <> all({product.sizes})")
+  for index, label in product.sizes {
+    tx.execute("""
+      insert into {sizes} (product_id, label, position) values ({id}, {label}, {index + 1})
+      on conflict (product_id, label) do update set position = excluded.position
+      """)
+  }
+}
+
+fn show_product(_: SignedIn<Text>, id: RetailerId) -> Product {
+  error.found(db.one<Product>("""
+    select name, brand,
+      array(select label from {access.sizes()} where product_id = {id} order by position) as sizes
+    from {access.products()} where id = {id}
+    """))
 }

@@ -1,20 +1,54 @@
+import tasks
 import server/scenarios { anonymous }
 import server/test_db
-import ./shop { client, merchandiser, with_server }
+import ./shop { client, merchandiser, list_product, with_server }
 
 with scenarios
 
+fn chart_of(id: Str) -> Text { merchandiser().get("/products/{id}").json_at("sizes") }
+
 test "a merchandiser adds a product, and nobody else can" {
   with_server(() => {
-    body = `{"name":"Oxford shirt","brand":"Acme"}`
+    body = `{"name":"Oxford shirt","brand":"Acme","sizes":["S","M"]}`
     expect anonymous().put("/products/shirt", body).status() == 401
     expect client("stranger").put("/products/shirt", body).status() == 401
-    expect test_db.rows("select id from product").is_empty()
+    expect merchandiser().get("/products/shirt").status() == 404
 
     for _ in 0..2 {
       expect merchandiser().put("/products/shirt", body).status() == 204
     }
 
     expect test_db.rows("select id from product").size == 1
+    expect merchandiser().get("/products/shirt").body == body
+  })
+}
+
+test "sizes can be added, dropped and put in another order" {
+  with_server(() => {
+    _ = list_product("coat", ["M", "S", "L"])
+    _ = list_product("shirt", ["M", "S", "L"])
+    expect list_product("shirt", ["XS", "S", "M"]).status() == 204
+    expect chart_of("shirt") == `["XS","S","M"]`
+    expect chart_of("coat") == `["M","S","L"]`
+  })
+}
+
+test "a chart that's empty, or has a blank or repeated size, is refused" {
+  with_server(() => {
+    expect list_product("shirt", []).status() == 400
+    expect list_product("shirt", ["S", ""]).status() == 400
+    expect list_product("shirt", ["S", "M", "S"]).status() == 400
+  })
+}
+
+test "two charts that are sent at once aren't mixed" {
+  with_server(() => {
+    charts: List<List<Text>> = [["S", "M", "L"], ["M", "XL"]]
+    statuses = simulate(only: [], () => {
+      tasks.map_index(2, i => list_product("shirt", charts[i]).status())
+    })
+
+    expect statuses == [204, 204]
+    expect chart_of("shirt") is `["S","M","L"]` | `["M","XL"]`
   })
 }

@@ -13,5 +13,17 @@ pub Migrations is db.Schema {
       "create_product",
       "create table product (id text primary key, name text not null, brand text not null)",
     ),
+    // A product's sizes, with the smallest at position 1. Two may swap places within a transaction.
+    db.step(
+      "create_size",
+      """
+        create table size (
+          product_id text not null references product,
+          label text not null,
+          position int not null,
+          primary key (product_id, label),
+          unique (product_id, position) deferrable initially deferred)
+        """,
+    ),
   ]
 }

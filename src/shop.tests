@@ -1,7 +1,8 @@
 // Helpers for the tests that run the real server beside an empty database, on a simulated network
 // and clock.
+import json
 import server/db { Schema }
-import server/scenarios { TestClient, as_user }
+import server/scenarios { Reply, TestClient, as_user }
 import server/test_db
 import ./database
 import ./main
@@ -16,3 +17,8 @@ pub fn client(name: Str) -> TestClient {
 }
 
 pub fn merchandiser() -> TestClient { client("merchandiser") }
+
+pub fn list_product(id: Str, sizes: List<Text> = ["S", "M", "L", "XL"]) -> Reply {
+  body = json.object().put("name", id).put("brand", "Acme").put("sizes", sizes).finish()
+  merchandiser().put("/products/{id}", body)
+}

@@ -11,16 +11,23 @@ import server/verbs
 // ## Callers
 
 // No role includes another. The library knows a role by its number.
-type Role = merchandiser
+type Role = merchandiser | order_system
 
-pub type Tokens { merchandisers: config.Tokens }
+pub type Tokens { merchandisers: config.Tokens, order_systems: config.Tokens }
 
 pub fn tokens_from_env() -> Tokens {
-  Tokens { merchandisers: config.tokens_from_env("MERCHANDISER_TOKENS") }
+  Tokens {
+    merchandisers: config.tokens_from_env("MERCHANDISER_TOKENS"),
+    order_systems: config.tokens_from_env("ORDER_SYSTEM_TOKENS"),
+  }
 }
 
 pub fn sign_in(request: http.SignInRequest, tokens: Tokens) -> auth.SignIn<Text> {
-  auth.by_proof(auth.verify_token(request.bearer(), tokens.merchandisers), Int(Role.merchandiser))
+  if auth.verify_token(request.bearer(), tokens.merchandisers) is some(proof) {
+    return auth.by_proof(proof, Int(Role.merchandiser))
+  }
+
+  auth.by_proof(auth.verify_token(request.bearer(), tokens.order_systems), Int(Role.order_system))
 }
 
 fn insist_on(role: Role, caller: SignedIn<Text>) {
@@ -38,6 +45,17 @@ pub Merchandiser is verbs.Caller<Text> {
   }
 }
 
+pub check OrderSystem {}
+
+pub OrderSystem is verbs.Caller<Text> {
+  checks = ["order system"]
+
+  fn admit(take by: SignedIn<Text>, _given: (), edit _tx: verbs.NoDatabase) -> OrderSystem {
+    insist_on(:order_system, by)
+    OrderSystem {}
+  }
+}
+
 // ## Tables
 
 pub type Products {}
@@ -52,3 +70,12 @@ pub fn sizes() -> sql.Rows<Sizes> { Sizes.rows().read_only() }
 
 pub fn products_to_edit(_: Merchandiser) -> sql.Writable<Products, sql.Everyone> { Products.rows() }
 pub fn sizes_to_edit(_: Merchandiser) -> sql.Writable<Sizes, sql.Everyone> { Sizes.rows() }
+
+pub type Purchases {}
+
+Purchases is tables.Shared {
+  name = "purchase"
+  fixed = ["shopper_id", "product_id", "size"]
+}
+
+pub fn purchases(_: OrderSystem) -> sql.Writable<Purchases, sql.Everyone> { Purchases.rows() }

@@ -32,7 +32,12 @@ fn put_product(caller: Merchandiser, edit tx: Tx, id: RetailerId, product: Produ
     """)
 
   sizes = access.sizes_to_edit(caller)
-  tx.execute("delete from {sizes} where product_id = {id} and label <> all({product.sizes})")
+  _ = tx.execute_and_count("""
+    delete from {sizes} where product_id = {id} and label <> all({product.sizes})
+    """) catch error.Error { cause: :foreign_key(_), .. } {
+    fail error.conflict("A size that has been bought can't be dropped.", code: "size_in_use")
+  }
+
   for index, label in product.sizes {
     tx.execute("""
       insert into {sizes} (product_id, label, position) values ({id}, {label}, {index + 1})

@@ -1,7 +1,7 @@
 import tasks
 import server/scenarios { anonymous }
 import server/test_db
-import ./shop { client, merchandiser, list_product, with_server }
+import ./shop { buy, client, merchandiser, list_product, order_system, with_server }
 
 with scenarios
 
@@ -12,6 +12,7 @@ test "a merchandiser adds a product, and nobody else can" {
     body = `{"name":"Oxford shirt","brand":"Acme","sizes":["S","M"]}`
     expect anonymous().put("/products/shirt", body).status() == 401
     expect client("stranger").put("/products/shirt", body).status() == 401
+    expect order_system().put("/products/shirt", body).status() == 403
     expect merchandiser().get("/products/shirt").status() == 404
 
     for _ in 0..2 {
@@ -50,5 +51,30 @@ test "two charts that are sent at once aren't mixed" {
 
     expect statuses == [204, 204]
     expect chart_of("shirt") is `["S","M","L"]` | `["M","XL"]`
+  })
+}
+
+test "a size that was bought can't be dropped" {
+  with_server(() => {
+    _ = list_product("shirt", ["S", "M"])
+    _ = buy("1", "ann", "shirt", "S")
+    refused = list_product("shirt", ["M", "L"])
+    expect refused.status() == 409 and refused.text_at("code") == "size_in_use"
+    expect chart_of("shirt") == `["S","M"]`
+  })
+}
+
+test "if a size is bought and dropped at once, only one of those happens" {
+  with_server(() => {
+    _ = list_product("shirt", ["S", "M"])
+    statuses = simulate(only: [], () => {
+      tasks.all(
+        () => buy("1", "ann", "shirt", "S").status(),
+        () => list_product("shirt", ["M"]).status(),
+      )
+    })
+
+    expect statuses is (204, 409) | (422, 204)
+    expect chart_of("shirt") == if statuses.0 == 204 { `["S","M"]` } else { `["M"]` }
   })
 }

@@ -25,5 +25,22 @@ pub Migrations is db.Schema {
           unique (product_id, position) deferrable initially deferred)
         """,
     ),
+    // A row is one garment. The foreign key also stops a chart from dropping a size that was
+    // bought.
+    db.step(
+      "create_purchase",
+      """
+        create table purchase (
+          id text primary key,
+          shopper_id text not null,
+          product_id text not null,
+          size text not null,
+          is_gift boolean not null,
+          purchased_at timestamptz not null,
+          window_closes_at timestamptz not null,
+          constraint window_follows_purchase check (window_closes_at >= purchased_at),
+          constraint size_is_listed foreign key (product_id, size) references size)
+        """,
+    ),
   ]
 }

@@ -9,12 +9,14 @@ import server/http
 import ./access
 import ./catalog
 import ./database
+import ./orders
 
 fn add_routes(edit router: http.Router<Text>) {
   // Every write is a PUT under the retailer's own id, so a repeat needs no key to be harmless.
   router.ignore_idempotency_keys()
 
   catalog.add_routes(edit router)
+  orders.add_routes(edit router)
   router.health("/healthz", () => true)
 }
 

@@ -2,13 +2,17 @@
 // and clock.
 import json
 import server/db { Schema }
-import server/scenarios { Reply, TestClient, as_user }
+import server/scenarios { Reply, TestClient, as_user, day }
 import server/test_db
 import ./database
 import ./main
 
 pub fn with_server(scene: fn()) {
-  tokens: List<Text> = ["MERCHANDISER_TOKENS=mia:token-for-the-merchandiser"]
+  tokens: List<Text> = [
+    "MERCHANDISER_TOKENS=mia:token-for-the-merchandiser",
+    "ORDER_SYSTEM_TOKENS=orders:token-for-the-order-system",
+  ]
+
   test_db.run(main.main, database.Migrations.steps, settings: tokens, scene)
 }
 
@@ -17,8 +21,30 @@ pub fn client(name: Str) -> TestClient {
 }
 
 pub fn merchandiser() -> TestClient { client("merchandiser") }
+pub fn order_system() -> TestClient { client("order-system") }
 
 pub fn list_product(id: Str, sizes: List<Text> = ["S", "M", "L", "XL"]) -> Reply {
   body = json.object().put("name", id).put("brand", "Acme").put("sizes", sizes).finish()
   merchandiser().put("/products/{id}", body)
+}
+
+// By default it was bought long enough ago that its 30-day return window has closed.
+pub fn buy(
+  id: Str,
+  shopper: Str,
+  product: Str,
+  size: Str,
+  days_ago: Int = 60,
+  is_gift: Bool = false,
+) -> Reply {
+  purchased_at = Clock.now() - day * days_ago
+  body = json.object()
+    .put("shopper_id", shopper)
+    .put("product_id", product)
+    .put("size", size)
+    .put("is_gift", is_gift)
+    .put("purchased_at", purchased_at)
+    .put("window_closes_at", purchased_at + day * 30)
+
+  order_system().put("/purchases/{id}", body.finish())
 }

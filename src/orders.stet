@@ -1,0 +1,57 @@
+// What the order system reports. Each report is a PUT under the purchase's own id, so sending one
+// twice changes nothing, and a later one corrects an earlier one.
+import error
+import json { Json }
+import sql { Row }
+import server/db { Tx }
+import server/http
+import server/verbs { Verbs }
+import ./access { OrderSystem }
+import ./catalog { RetailerId, SizeLabel }
+
+pub fn add_routes(edit router: http.Router<Text>) {
+  router.change("PUT /purchases/:id", put_purchase)
+  router.read("GET /purchases/:id", show_purchase)
+}
+
+// `is_gift` has no default, so that a gift can't count because the field was left out.
+data Purchase is Json, Row {
+  shopper_id: RetailerId,
+  product_id: RetailerId,
+  size: SizeLabel,
+  is_gift: Bool,
+  purchased_at: Moment,
+  window_closes_at: Moment,
+}
+
+fn put_purchase(caller: OrderSystem, edit tx: Tx, id: RetailerId, new: Purchase) {
+  if new.window_closes_at < new.purchased_at {
+    fail error.bad_request("The return window closes before the purchase.", code: "bad_window")
+  }
+
+  listed = tx.one<Text>("""
+    select label from {access.sizes()} where product_id = {new.product_id} and label = {new.size}
+    """)
+  if listed is none {
+    fail error.new(422, "The catalog has no such product in that size.", code: "not_in_catalog")
+  }
+
+  changed = tx.execute_and_count("""
+    insert into {access.purchases(caller)}
+      (id, shopper_id, product_id, size, is_gift, purchased_at, window_closes_at)
+    values ({id}, {new.shopper_id}, {new.product_id}, {new.size}, {new.is_gift},
+      {new.purchased_at}, {new.window_closes_at})
+    on conflict (id) do update
+    set is_gift = excluded.is_gift, purchased_at = excluded.purchased_at,
+      window_closes_at = excluded.window_closes_at
+    where purchase.shopper_id = excluded.shopper_id and purchase.product_id = excluded.product_id
+      and purchase.size = excluded.size
+    """)
+  if changed == 0 {
+    fail error.conflict("That id belongs to another shopper, product or size.", code: "id_taken")
+  }
+}
+
+fn show_purchase(caller: OrderSystem, id: RetailerId) -> Purchase {
+  error.found(db.one<Purchase>("select * from {access.purchases(caller)} where id = {id}"))
+}

@@ -1,0 +1,83 @@
+import tasks
+import server/scenarios { kill, start }
+import server/test_db
+import ./shop { buy, list_product, merchandiser, order_system, with_server }
+
+with scenarios
+
+fn with_shirt(scene: fn()) {
+  with_server(() => {
+    _ = list_product("shirt")
+    scene()
+  })
+}
+
+const sample: Str = """
+  \{"shopper_id":"ann","product_id":"shirt","size":"M","is_gift":false,
+  "purchased_at":"2027-01-01T10:00:00.000Z","window_closes_at":"2027-01-31T10:00:00.000Z"}
+  """
+
+fn put_status(body: Str) -> Int { order_system().put("/purchases/1", body).status() }
+
+test "only the order system records and reads a purchase, which outlasts a kill" {
+  with_shirt(() => {
+    expect merchandiser().put("/purchases/1", sample).status() == 403
+    expect order_system().get("/purchases/1").status() == 404
+    expect put_status(sample) == 204
+
+    kill()
+    start([])
+    expect order_system().get("/purchases/1").body == sample.replace("\n", "")
+    expect merchandiser().get("/purchases/1").status() == 403
+  })
+}
+
+test "a purchase needs a listed size, a gift flag and a window that follows it" {
+  with_shirt(() => {
+    expect put_status(sample.replace("shirt", "coat")) == 422
+    expect put_status(sample.replace(`"M"`, `"m"`)) == 422
+    expect put_status(sample.replace(`"is_gift":false,`, "")) == 400
+    expect put_status(sample.replace("2027-01-31", "2026-12-31")) == 400
+    expect put_status(sample.replace("ann", `a\u0000n`)) == 400
+    expect test_db.rows("select id from purchase").is_empty()
+  })
+}
+
+test "the earliest and latest dates are stored" {
+  with_shirt(() => {
+    body = sample.replace("2027-01-01", "0000-01-01").replace("2027-01-31", "9999-12-31")
+    expect put_status(body) == 204
+    expect order_system().get("/purchases/1").body == body.replace("\n", "")
+  })
+}
+
+test "the window and the gift flag can be corrected, but not who bought what" {
+  with_shirt(() => {
+    _ = list_product("coat")
+    expect put_status(sample) == 204
+
+    corrected = sample.replace("false", "true").replace("01-31", "02-28")
+    expect put_status(corrected) == 204
+    for (from, to) in [("ann", "bo"), ("shirt", "coat"), (`"M"`, `"L"`)] {
+      expect put_status(sample.replace(from, to)) == 409
+    }
+
+    expect order_system().get("/purchases/1").body == corrected.replace("\n", "")
+  })
+}
+
+test "a purchase that's sent three times at once is stored once" {
+  with_shirt(() => {
+    statuses = simulate(only: [], () => tasks.map_index(3, _ => put_status(sample)))
+    expect statuses == [204, 204, 204]
+    expect test_db.rows("select id from purchase").size == 1
+  })
+}
+
+test "a retry after a lost reply stores it once" {
+  with_shirt(() => {
+    _ = simulate(only: [:lost_reply], () => buy("1", "ann", "shirt", "M"))
+    expect buy("1", "ann", "shirt", "M").status() == 204
+    expect test_db.rows("select id from purchase").size == 1
+  })
+}

@@ -42,5 +42,6 @@ pub Migrations is db.Schema {
           constraint size_is_listed foreign key (product_id, size) references size)
         """,
     ),
+    db.step("add_return_reason", "alter table purchase add column return_reason text"),
   ]
 }

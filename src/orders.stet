@@ -1,6 +1,7 @@
 // What the order system reports. Each report is a PUT under the purchase's own id, so sending one
 // twice changes nothing, and a later one corrects an earlier one.
 import error
+import format
 import json { Json }
 import sql { Row }
 import server/db { Tx }
@@ -8,10 +9,12 @@ import server/http
 import server/verbs { Verbs }
 import ./access { OrderSystem }
 import ./catalog { RetailerId, SizeLabel }
+import ./returns { Reason }
 
 pub fn add_routes(edit router: http.Router<Text>) {
   router.change("PUT /purchases/:id", put_purchase)
   router.read("GET /purchases/:id", show_purchase)
+  router.change("PUT /purchases/:id/return", put_return)
 }
 
 // `is_gift` has no default, so that a gift can't count because the field was left out.
@@ -52,6 +55,19 @@ fn put_purchase(caller: OrderSystem, edit tx: Tx, id: RetailerId, new: Purchase)
   }
 }
 
-fn show_purchase(caller: OrderSystem, id: RetailerId) -> Purchase {
-  error.found(db.one<Purchase>("select * from {access.purchases(caller)} where id = {id}"))
+data Return is Json { reason: Reason }
+
+// A return that's reported after the window has closed still counts, since the garment wasn't kept.
+fn put_return(caller: OrderSystem, edit tx: Tx, id: RetailerId, new: Return) {
+  tx.must_change(
+    "update {access.purchases(caller)} set return_reason = {new.reason} where id = {id}"
+  )
+}
+
+data Stored is Row { purchase: Purchase, return_reason: Reason? }
+data PurchaseView is Json { purchase: format.Flat<Purchase>, return_reason: Reason? }
+
+fn show_purchase(caller: OrderSystem, id: RetailerId) -> PurchaseView {
+  found = error.found(db.one<Stored>("select * from {access.purchases(caller)} where id = {id}"))
+  PurchaseView { purchase: format.Flat(found.purchase), return_reason: found.return_reason }
 }

@@ -1,7 +1,7 @@
 import tasks
 import server/scenarios { kill, start }
 import server/test_db
-import ./shop { buy, list_product, merchandiser, order_system, with_server }
+import ./shop { buy, list_product, merchandiser, order_system, send_back, with_server }
 
 with scenarios
 
@@ -79,5 +79,32 @@ test "a retry after a lost reply stores it once" {
     _ = simulate(only: [:lost_reply], () => buy("1", "ann", "shirt", "M"))
     expect buy("1", "ann", "shirt", "M").status() == 204
     expect test_db.rows("select id from purchase").size == 1
+  })
+}
+
+fn stored_reason() -> Text { order_system().get("/purchases/1").text_at("return_reason") }
+
+test "a return needs its purchase and a known reason, and can be corrected" {
+  with_shirt(() => {
+    expect send_back("1", "too_tight").status() == 404
+    _ = put_status(sample)
+    expect send_back("1", "too_blue").status() == 400
+    expect merchandiser().put("/purchases/1/return", `{"reason":"other"}`).status() == 403
+
+    expect send_back("1", "too_tight").status() == 204 and stored_reason() == "too_tight"
+    expect send_back("1", "too_long").status() == 204 and stored_reason() == "too_long"
+  })
+}
+
+test "sending a purchase again doesn't undo its return, even at the same moment" {
+  with_shirt(() => {
+    _ = put_status(sample)
+    statuses = simulate(only: [], () => {
+      tasks.all(() => send_back("1", "too_tight").status(), () => put_status(sample))
+    })
+
+    expect statuses == (204, 204)
+    expect put_status(sample) == 204
+    expect stored_reason() == "too_tight"
   })
 }

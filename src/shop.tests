@@ -48,3 +48,7 @@ pub fn buy(
 
   order_system().put("/purchases/{id}", body.finish())
 }
+
+pub fn send_back(id: Str, reason: Str) -> Reply {
+  order_system().put("/purchases/{id}/return", json.object().put("reason", reason).finish())
+}

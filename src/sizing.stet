@@ -1,0 +1,116 @@
+// Chooses a size from the votes of comparable shoppers. A `chart` has a Tally for each of the
+// product's sizes, with the smallest first.
+import json { Json }
+import sql { Row }
+import ./returns { Misfit }
+
+const min_keepers = 3
+
+// How many voters kept this size, and how many sent it back for its fit.
+pub data Tally { size: Text, kept: Size, too_small: Size, too_large: Size }
+pub Tally is Json
+pub Tally is Row
+
+// A size of this product that the shopper bought for themselves, and sent back.
+pub data Returned { size: Text, misfit: Misfit }
+
+// Why there's no size to recommend.
+pub type Doubt = too_few_votes | no_agreement | ruled_out
+pub Doubt is Json
+
+pub type Choice = size_at(Size) | withheld(Doubt)
+
+// Whoever found a size too small would find the smaller ones so too, and likewise for too large.
+fn votes_against(chart: [Tally], at: Size) -> Int {
+  chart[at..].sum(tally => tally.too_small) + chart[..at + 1].sum(tally => tally.too_large)
+}
+
+fn is_supported(chart: [Tally], at: Size) -> Bool {
+  chart[at].kept >= min_keepers and chart[at].kept > votes_against(chart, at)
+}
+
+fn is_ruled_out(chart: [Tally], at: Size, returned: [Returned]) -> Bool {
+  returned.any(own => match own.misfit {
+    :too_small => chart[at..].any(tally => tally.size == own.size)
+    :too_large => chart[..at + 1].any(tally => tally.size == own.size)
+  })
+}
+
+fn is_candidate(chart: [Tally], at: Size, returned: [Returned]) -> Bool {
+  is_supported(chart, at) and not is_ruled_out(chart, at, returned)
+}
+
+spec fn is_winner(chart: [Tally], at: Int, returned: [Returned]) -> Bool {
+  0 <= at < chart.size and is_candidate(chart, at, returned) and every other in 0..chart.size {
+    if other != at and is_candidate(chart, other, returned) { chart[other].kept < chart[at].kept }
+  }
+}
+
+pub fn choose(chart: [Tally], returned: [Returned]) -> Choice {
+  claim if result is :size_at(at) { is_winner(chart, at, returned) }
+  claim every at in 0..chart.size {
+    if is_winner(chart, at, returned) { result == :size_at(at) }
+  }
+
+  sizes = List.filled_by(chart.size, at => at)
+  candidates = sizes.filter(at => is_candidate(chart, at, returned))
+  if candidates.max_by(at => chart[at].kept) is some(best) {
+    is_tied = candidates.any(at => at != best and chart[at].kept == chart[best].kept)
+    return if is_tied { :withheld(:no_agreement) } else { :size_at(best) }
+  }
+
+  if sizes.any(at => is_supported(chart, at)) { return :withheld(:ruled_out) }
+  if chart.any(tally => tally.kept >= min_keepers) { return :withheld(:no_agreement) }
+  :withheld(:too_few_votes)
+}
+
+// It has either a `size` or a `why_not`.
+pub data Recommendation { size: Text?, why_not: Doubt?, voters: Int, votes: List<Tally> }
+pub Recommendation is Json { writes_null = true }
+
+// `small_gifts` has the sizes that the shopper gave away and sent back as too small. A gift has no
+// say in the choice, but the shopper still isn't offered a size that they returned as too small.
+pub fn recommend(chart: [Tally], returned: [Returned], small_gifts: [Text]) -> Recommendation {
+  claim result.votes == chart
+  claim (result.size is none) == (result.why_not is not none)
+
+  // A gift can withhold the winning size, but can't lead to another.
+  claim if result.size is some(size) {
+    any at in 0..chart.size { is_winner(chart, at, returned) and chart[at].size == size }
+  }
+
+  claim every at in 0..chart.size {
+    if is_winner(chart, at, returned) and not small_gifts.has(chart[at].size) {
+      result.size == some(chart[at].size)
+    }
+  }
+
+  // The shopper is never sent a size that they already know won't fit.
+  claim if result.size is some(size) {
+    not small_gifts.has(size) and every own in returned { own.size != size }
+  }
+
+  claim every own in returned {
+    every at in 0..chart.size {
+      if own.misfit is :too_small and own.size == chart[at].size and result.size is some(size) {
+        any larger in at + 1..chart.size { chart[larger].size == size }
+      }
+    }
+  }
+
+  // Nor one that hardly anyone kept, or that came back as often as it was kept.
+  claim if result.size is some(size) {
+    any tally in chart {
+      tally.size == size and tally.kept >= 3 and tally.kept > tally.too_small + tally.too_large
+    }
+  }
+
+  (size, why_not): (Text?, Doubt?) = match choose(chart, returned) {
+    :size_at(at) if small_gifts.has(chart[at].size) => (none, :ruled_out)
+    :size_at(at) => (chart[at].size, none)
+    :withheld(doubt) => (none, doubt)
+  }
+
+  voters = chart.sum(tally => tally.kept + tally.too_small + tally.too_large)
+  Recommendation { size, why_not, voters, votes: chart }
+}

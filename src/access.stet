@@ -11,14 +11,19 @@ import server/verbs
 // ## Callers
 
 // No role includes another. The library knows a role by its number.
-type Role = merchandiser | order_system
+type Role = merchandiser | order_system | storefront
 
-pub type Tokens { merchandisers: config.Tokens, order_systems: config.Tokens }
+pub type Tokens {
+  merchandisers: config.Tokens,
+  order_systems: config.Tokens,
+  storefronts: config.Tokens,
+}
 
 pub fn tokens_from_env() -> Tokens {
   Tokens {
     merchandisers: config.tokens_from_env("MERCHANDISER_TOKENS"),
     order_systems: config.tokens_from_env("ORDER_SYSTEM_TOKENS"),
+    storefronts: config.tokens_from_env("STOREFRONT_TOKENS"),
   }
 }
 
@@ -27,7 +32,11 @@ pub fn sign_in(request: http.SignInRequest, tokens: Tokens) -> auth.SignIn<Text>
     return auth.by_proof(proof, Int(Role.merchandiser))
   }
 
-  auth.by_proof(auth.verify_token(request.bearer(), tokens.order_systems), Int(Role.order_system))
+  if auth.verify_token(request.bearer(), tokens.order_systems) is some(proof) {
+    return auth.by_proof(proof, Int(Role.order_system))
+  }
+
+  auth.by_proof(auth.verify_token(request.bearer(), tokens.storefronts), Int(Role.storefront))
 }
 
 fn insist_on(role: Role, caller: SignedIn<Text>) {
@@ -56,6 +65,18 @@ pub OrderSystem is verbs.Caller<Text> {
   }
 }
 
+// The retailer's web server, which knows who its shopper is. It may ask about any of them.
+pub check Storefront {}
+
+pub Storefront is verbs.Caller<Text> {
+  checks = ["storefront"]
+
+  fn admit(take by: SignedIn<Text>, _given: (), edit _tx: verbs.NoDatabase) -> Storefront {
+    insist_on(:storefront, by)
+    Storefront {}
+  }
+}
+
 // ## Tables
 
 pub type Products {}
@@ -79,3 +100,12 @@ Purchases is tables.Shared {
 }
 
 pub fn purchases(_: OrderSystem) -> sql.Writable<Purchases, sql.Everyone> { Purchases.rows() }
+
+// Gifts never count, so a statement that counts purchases can't reach them.
+fn without_gifts() -> sql.Rows<Purchases> { Purchases.rows().where("not is_gift").read_only() }
+
+pub fn evidence_for_sizing(_: Storefront) -> sql.Rows<Purchases> { without_gifts() }
+
+pub fn gifts_from(_: Storefront, shopper_id: Str) -> sql.Rows<Purchases> {
+  Purchases.rows().where("is_gift and shopper_id = {shopper_id}").read_only()
+}

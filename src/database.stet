@@ -43,5 +43,15 @@ pub Migrations is db.Schema {
         """,
     ),
     db.step("add_return_reason", "alter table purchase add column return_reason text"),
+    // A recommendation goes from a shopper to their garments, and from a garment to its buyers.
+    db.step(
+      "index_purchase",
+      """
+        create index purchase_by_shopper on purchase (shopper_id, product_id)
+          include (size, is_gift, return_reason, window_closes_at, purchased_at);
+        create index purchase_by_product on purchase (product_id, shopper_id)
+          include (size, is_gift, return_reason, window_closes_at, purchased_at)
+        """,
+    ),
   ]
 }

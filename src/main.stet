@@ -10,6 +10,7 @@ import ./access
 import ./catalog
 import ./database
 import ./orders
+import ./recommendations
 
 fn add_routes(edit router: http.Router<Text>) {
   // Every write is a PUT under the retailer's own id, so a repeat needs no key to be harmless.
@@ -17,6 +18,7 @@ fn add_routes(edit router: http.Router<Text>) {
 
   catalog.add_routes(edit router)
   orders.add_routes(edit router)
+  recommendations.add_routes(edit router)
   router.health("/healthz", () => true)
 }
 

@@ -20,3 +20,5 @@ pub table Reason | misfit: Misfit? {
 
 pub Reason is Json
 pub Reason is Row
+
+pub fn Misfit.reasons(self) -> List<Reason> { Reason.all.filter(reason => reason.misfit == self) }

@@ -11,6 +11,7 @@ pub fn with_server(scene: fn()) {
   tokens: List<Text> = [
     "MERCHANDISER_TOKENS=mia:token-for-the-merchandiser",
     "ORDER_SYSTEM_TOKENS=orders:token-for-the-order-system",
+    "STOREFRONT_TOKENS=web:token-for-the-storefront",
   ]
 
   test_db.run(main.main, database.Migrations.steps, settings: tokens, scene)
@@ -22,6 +23,7 @@ pub fn client(name: Str) -> TestClient {
 
 pub fn merchandiser() -> TestClient { client("merchandiser") }
 pub fn order_system() -> TestClient { client("order-system") }
+pub fn storefront() -> TestClient { client("storefront") }
 
 pub fn list_product(id: Str, sizes: List<Text> = ["S", "M", "L", "XL"]) -> Reply {
   body = json.object().put("name", id).put("brand", "Acme").put("sizes", sizes).finish()
@@ -51,4 +53,8 @@ pub fn buy(
 
 pub fn send_back(id: Str, reason: Str) -> Reply {
   order_system().put("/purchases/{id}/return", json.object().put("reason", reason).finish())
+}
+
+pub fn ask_size(shopper: Str, product: Str) -> Reply {
+  storefront().get("/products/{product}/recommendation?shopper_id={shopper}")
 }

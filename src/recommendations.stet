@@ -1,0 +1,100 @@
+// The product page's route. The database finds the comparable shoppers and counts their votes, so
+// that only a row for each size is read however many there are. sizing.stet then decides.
+import error
+import sql { Row }
+import server/db { Tx }
+import server/http
+import server/verbs { Verbs }
+import ./access { Purchases, Storefront }
+import ./catalog { RetailerId }
+import ./returns { Misfit, Reason }
+import ./sizing { Recommendation, Returned, Tally }
+
+pub fn add_routes(edit router: http.Router<Text>) {
+  router.query("GET /products/:id/recommendation", recommend)
+}
+
+data ForShopper is http.Query { shopper_id: RetailerId }
+
+fn recommend(caller: Storefront, edit tx: Tx, id: RetailerId, query: ForShopper) -> Recommendation {
+  evidence = access.evidence_for_sizing(caller)
+  chart = count_votes(edit tx, evidence, query.shopper_id, id)
+  if chart.is_empty() { fail error.not_found() }  // Every product has a size.
+
+  returned = misfits(edit tx, evidence.where("shopper_id = {query.shopper_id}"), id)
+  small_gifts = misfits(edit tx, access.gifts_from(caller, query.shopper_id), id)
+    .filter(gift => gift.misfit is :too_small)
+    .map(gift => gift.size)
+
+  sizing.recommend(chart, returned, small_gifts)
+}
+
+data SizeAndReason is Row { size: Text, return_reason: Reason }
+
+// The sizes of a product that were sent back for their fit, among these purchases.
+fn misfits(edit tx: Tx, purchases: sql.Rows<Purchases>, product_id: Str) -> List<Returned> {
+  rows = tx.all<SizeAndReason>("""
+    select distinct size, return_reason from {purchases}
+    where product_id = {product_id} and return_reason is not null
+    """)
+
+  rows.filter_map(row => Returned { size: row.size, misfit: try row.return_reason.misfit })
+}
+
+fn kept_among(purchases: sql.Rows<Purchases>) -> sql.Rows<Purchases> {
+  purchases.where("return_reason is null and window_closes_at < now()")
+}
+
+data Shopper is Row { shopper_id: Text }
+
+// The others who kept the shopper's size in most of the garments that both kept. The product that's
+// being sized isn't one of those, or the shopper's own choice would come back as advice.
+fn comparable_to(kept: sql.Rows<Purchases>, shopper_id: Str, product_id: Str) -> sql.Rows<Shopper> {
+  """
+    select shopper_id from (
+      select theirs.shopper_id, bool_or(theirs.size = mine.size) as is_same
+      from {kept} mine join {kept} theirs on theirs.product_id = mine.product_id
+      where mine.shopper_id = {shopper_id} and theirs.shopper_id <> {shopper_id}
+        and mine.product_id <> {product_id}
+      group by theirs.shopper_id, theirs.product_id
+    ) garment
+    group by shopper_id
+    having count(*) filter (where is_same) > count(*) filter (where not is_same)
+    """
+}
+
+// Each comparable shopper votes with one purchase of the product: the latest that they kept, or
+// failing that, the latest that they sent back for its fit. Within an order, it's the larger size.
+fn count_votes(
+  edit tx: Tx,
+  evidence: sql.Rows<Purchases>,
+  shopper_id: Str,
+  product_id: Str,
+) -> List<Tally> {
+  kept = kept_among(evidence)
+  (too_small, too_large) = (Misfit.too_small.reasons(), Misfit.too_large.reasons())
+  tx.all<Tally>("""
+    with chart as (select label, position from {access.sizes()} where product_id = {product_id}),
+    outcome as (
+      select shopper_id, size, purchased_at, 'kept' as fit from {kept}
+      where product_id = {product_id}
+      union all
+      select shopper_id, size, purchased_at,
+        case when return_reason = any({too_small}) then 'too_small' else 'too_large' end
+      from {evidence}
+      where product_id = {product_id} and return_reason = any({too_small + too_large})
+    ),
+    vote as (
+      select distinct on (shopper_id) size, fit
+      from outcome join chart on label = size
+      where shopper_id in (select shopper_id from {comparable_to(kept, shopper_id, product_id)} peer)
+      order by shopper_id, fit = 'kept' desc, purchased_at desc, position desc, fit desc
+    )
+    select label as size,
+      count(*) filter (where fit = 'kept') as kept,
+      count(*) filter (where fit = 'too_small') as too_small,
+      count(*) filter (where fit = 'too_large') as too_large
+    from chart left join vote on size = label
+    group by label, position order by position
+    """)
+}

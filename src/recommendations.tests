@@ -1,0 +1,106 @@
+import server/scenarios { day, move_clock }
+import ./shop {
+  ask_size, buy, list_product, merchandiser, order_system, send_back, storefront, with_server,
+}
+
+with scenarios
+
+// Ann kept the shirt in M, and so did three others, who also kept the coat in L.
+fn with_peers(scene: fn()) {
+  with_server(() => {
+    for product in ["shirt", "coat"] { _ = list_product(product) }
+    for name in ["ann", "bo", "cy", "di"] { _ = buy("{name}-shirt", name, "shirt", "M") }
+    for name in ["bo", "cy", "di"] { _ = buy("{name}-coat", name, "coat", "L") }
+    scene()
+  })
+}
+
+fn coat_for_ann() -> Text {
+  reply = ask_size("ann", "coat")
+  reply.text_at(if reply.json_at("size") == "null" { "why_not" } else { "size" })
+}
+
+test "a shopper gets the size that comparable shoppers kept, with the counts and no names" {
+  with_peers(() => {
+    _ = list_product("coat", ["M", "L"])
+    _ = buy("ed-shirt", "ed", "shirt", "M")
+    _ = buy("ed-coat", "ed", "coat", "M")
+    _ = send_back("ed-coat", "too_tight")
+    expect ask_size("ann", "coat").body
+      == `{"size":"L","why_not":null,"voters":4,"votes":[`
+        + `{"size":"M","kept":0,"too_small":1,"too_large":0},`
+        + `{"size":"L","kept":3,"too_small":0,"too_large":0}]}`
+  })
+}
+
+test "only the storefront asks, about a listed product and any shopper" {
+  with_peers(() => {
+    expect ask_size("newcomer", "coat").text_at("why_not") == "too_few_votes"
+    expect ask_size("ann", "hat").status() == 404
+    expect storefront().get("/products/coat/recommendation").status() == 400
+    for other in [merchandiser(), order_system()] {
+      expect other.get("/products/coat/recommendation?shopper_id=ann").status() == 403
+    }
+  })
+}
+
+// These are the three places where a purchase can count.
+const places: List<(Text, Text, Text)> = [
+  ("ann", "shirt", "M"),
+  ("bo", "shirt", "M"),
+  ("bo", "coat", "L"),
+]
+
+test "a purchase counts only after its window closes, and stops if it's returned late" {
+  (shopper, product, size) = places[each(0..3)]
+  with_peers(() => {
+    _ = buy("{shopper}-{product}", shopper, product, size, days_ago: 29)
+    move_clock(day - 1m)
+    expect coat_for_ann() == "too_few_votes"
+    move_clock(2m)
+    expect coat_for_ann() == "L"
+    _ = send_back("{shopper}-{product}", "damaged")
+    expect coat_for_ann() == "too_few_votes"
+  })
+}
+
+test "a gift never counts" {
+  (shopper, product, size) = places[each(0..3)]
+  with_peers(() => {
+    _ = buy("{shopper}-{product}", shopper, product, size, is_gift: true)
+    expect coat_for_ann() == "too_few_votes"
+  })
+}
+
+test "a shopper has one vote, however much they bought, and none on their own size" {
+  with_peers(() => {
+    for n in 0..3 {
+      _ = buy("more-shirts-{n}", "bo", "shirt", "M")
+      _ = buy("more-coats-{n}", "bo", "coat", "XL", days_ago: 40 + n)
+    }
+
+    _ = buy("ann-coat", "ann", "coat", "L")
+    reply = ask_size("ann", "coat")
+    expect reply.int_at("voters") == 3
+    expect reply.int_at("votes.2.kept") == 2 and reply.int_at("votes.3.kept") == 1
+  })
+}
+
+test "someone who differs from the shopper as often as they match isn't comparable" {
+  with_peers(() => {
+    _ = list_product("jeans")
+    _ = buy("ann-jeans", "ann", "jeans", "S")
+    _ = buy("bo-jeans", "bo", "jeans", "XL")
+    expect ask_size("ann", "coat").int_at("voters") == 2
+  })
+}
+
+test "a size that the shopper returned as too small is withheld at once, even if it was a gift" {
+  (reason, is_gift) = (each("too_small", "too_tight", "too_short"), each(false, true))
+  with_peers(() => {
+    _ = buy("ann-coat", "ann", "coat", "L", days_ago: 2, is_gift: is_gift)
+    expect coat_for_ann() == "L"
+    _ = send_back("ann-coat", reason)
+    expect coat_for_ann() == "ruled_out"
+  })
+}

@@ -105,6 +105,7 @@ pub fn purchases(_: OrderSystem) -> sql.Writable<Purchases, sql.Everyone> { Purc
 fn without_gifts() -> sql.Rows<Purchases> { Purchases.rows().where("not is_gift").read_only() }
 
 pub fn evidence_for_sizing(_: Storefront) -> sql.Rows<Purchases> { without_gifts() }
+pub fn evidence_for_report(_: Merchandiser) -> sql.Rows<Purchases> { without_gifts() }
 
 pub fn gifts_from(_: Storefront, shopper_id: Str) -> sql.Rows<Purchases> {
   Purchases.rows().where("is_gift and shopper_id = {shopper_id}").read_only()

@@ -9,6 +9,7 @@ import server/http
 import ./access
 import ./catalog
 import ./database
+import ./fit_report
 import ./orders
 import ./recommendations
 
@@ -19,6 +20,7 @@ fn add_routes(edit router: http.Router<Text>) {
   catalog.add_routes(edit router)
   orders.add_routes(edit router)
   recommendations.add_routes(edit router)
+  fit_report.add_routes(edit router)
   router.health("/healthz", () => true)
 }
 

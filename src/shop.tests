@@ -30,7 +30,8 @@ pub fn list_product(id: Str, sizes: List<Text> = ["S", "M", "L", "XL"]) -> Reply
   merchandiser().put("/products/{id}", body)
 }
 
-// By default it was bought long enough ago that its 30-day return window has closed.
+// By default it was bought long enough ago that its 30-day return window has closed. Purchases that
+// share a `now` and a `days_ago` were made at the same moment, as in one order.
 pub fn buy(
   id: Str,
   shopper: Str,
@@ -38,8 +39,9 @@ pub fn buy(
   size: Str,
   days_ago: Int = 60,
   is_gift: Bool = false,
+  now: Moment? = none,
 ) -> Reply {
-  purchased_at = Clock.now() - day * days_ago
+  purchased_at = (now else Clock.now()) - day * days_ago
   body = json.object()
     .put("shopper_id", shopper)
     .put("product_id", product)

@@ -43,7 +43,7 @@ pub Migrations is db.Schema {
         """,
     ),
     db.step("add_return_reason", "alter table purchase add column return_reason text"),
-    // A recommendation goes from a shopper to their garments, and from a garment to its buyers.
+    // A recommendation goes from a garment to its buyers, and from each to their other garments.
     db.step(
       "index_purchase",
       """

@@ -45,21 +45,44 @@ fn kept_among(purchases: sql.Rows<Purchases>) -> sql.Rows<Purchases> {
   purchases.where("return_reason is null and window_closes_at < now()")
 }
 
-data Shopper is Row { shopper_id: Text }
+// `fit` is kept, too_small or too_large.
+data Outcome is Row { shopper_id: Text, size: Text, purchased_at: Moment, fit: Text }
 
-// The others who kept the shopper's size in most of the garments that both kept. The product that's
-// being sized isn't one of those, or the shopper's own choice would come back as advice.
-fn comparable_to(kept: sql.Rows<Purchases>, shopper_id: Str, product_id: Str) -> sql.Rows<Shopper> {
+// The purchases of a product that say something about its sizes.
+fn outcomes_of(evidence: sql.Rows<Purchases>, product_id: Str) -> sql.Rows<Outcome> {
+  (too_small, too_large) = (Misfit.too_small.reasons(), Misfit.too_large.reasons())
   """
-    select shopper_id from (
-      select theirs.shopper_id, bool_or(theirs.size = mine.size) as is_same
-      from {kept} mine join {kept} theirs on theirs.product_id = mine.product_id
-      where mine.shopper_id = {shopper_id} and theirs.shopper_id <> {shopper_id}
-        and mine.product_id <> {product_id}
-      group by theirs.shopper_id, theirs.product_id
-    ) garment
-    group by shopper_id
-    having count(*) filter (where is_same) > count(*) filter (where not is_same)
+    select shopper_id, size, purchased_at, 'kept' as fit from {kept_among(evidence)}
+    where product_id = {product_id}
+    union all
+    select shopper_id, size, purchased_at,
+      case when return_reason = any({too_small}) then 'too_small' else 'too_large' end
+    from {evidence}
+    where product_id = {product_id} and return_reason = any({too_small + too_large})
+    """
+}
+
+// The outcomes of those others who kept the shopper's size in most of the garments that both kept.
+// The product that's being sized isn't one of those, since its buyers would then be chosen by the
+// very size that they're asked about.
+//
+// This looks up each buyer's own history, so the work grows with this product's buyers alone. As a
+// join, it went through everyone who shares a garment with the shopper, and timed out in a large
+// shop. The `exists` spares all of that for a shopper with no history.
+fn comparable_outcomes(
+  evidence: sql.Rows<Purchases>,
+  shopper_id: Str,
+  product_id: Str,
+) -> sql.Rows<Outcome> {
+  kept = kept_among(evidence)
+  mine = kept.where("shopper_id = {shopper_id} and product_id <> {product_id}")
+  """
+    select * from {outcomes_of(evidence, product_id)} outcome
+    where shopper_id <> {shopper_id} and exists (select from {mine}) and (
+      select 2 * count(distinct product_id)
+          filter (where (product_id, size) in (select product_id, size from {mine}))
+        > count(distinct product_id) filter (where product_id in (select product_id from {mine}))
+      from {kept} theirs where theirs.shopper_id = outcome.shopper_id)
     """
 }
 
@@ -71,24 +94,13 @@ fn count_votes(
   shopper_id: Str,
   product_id: Str,
 ) -> List<Tally> {
-  kept = kept_among(evidence)
-  (too_small, too_large) = (Misfit.too_small.reasons(), Misfit.too_large.reasons())
   tx.all<Tally>("""
     with chart as (select label, position from {access.sizes()} where product_id = {product_id}),
-    outcome as (
-      select shopper_id, size, purchased_at, 'kept' as fit from {kept}
-      where product_id = {product_id}
-      union all
-      select shopper_id, size, purchased_at,
-        case when return_reason = any({too_small}) then 'too_small' else 'too_large' end
-      from {evidence}
-      where product_id = {product_id} and return_reason = any({too_small + too_large})
-    ),
-    vote as (
+    vote as materialized (
       select distinct on (shopper_id) size, fit
-      from outcome join chart on label = size
-      where shopper_id in (select shopper_id from {comparable_to(kept, shopper_id, product_id)} peer)
-      order by shopper_id, fit = 'kept' desc, purchased_at desc, position desc, fit desc
+      from {comparable_outcomes(evidence, shopper_id, product_id)} outcome
+      order by shopper_id, fit = 'kept' desc, purchased_at desc,
+        (select position from chart where label = outcome.size) desc, fit desc
     )
     select label as size,
       count(*) filter (where fit = 'kept') as kept,

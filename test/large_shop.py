@@ -1,0 +1,128 @@
+#!/usr/bin/env python3
+"""Runs the built server on its largest requests, and on a shop with a long history.
+
+It needs PROGRAM, PORT, URL and an empty database in DATABASE_URL. SHOPPERS sets the shop's size.
+"""
+import json
+import os
+import subprocess
+import time
+import urllib.request
+from concurrent.futures import ThreadPoolExecutor
+from urllib.parse import quote
+
+SHOPPERS = int(os.environ.get("SHOPPERS", 20_000))
+PRODUCTS = 2_000
+ROLES = ["merchandiser", "order_system", "storefront"]
+
+
+def call(role, method, path, body=None):
+    request = urllib.request.Request(
+        os.environ["URL"] + path,
+        method=method,
+        data=None if body is None else json.dumps(body, ensure_ascii=False).encode(),
+        headers={"authorization": f"Bearer [REDACTED]{role}", "content-type": "application/json"},
+    )
+    with urllib.request.urlopen(request, timeout=60) as reply:
+        return json.loads(reply.read() or "null")
+
+
+def ask_size(shopper, product):
+    path = f"/products/{quote(product)}/recommendation?shopper_id={quote(shopper)}"
+    return call("storefront", "GET", path)
+
+
+def buy(purchase_id, shopper, product, size):
+    call("order_system", "PUT", f"/purchases/{quote(purchase_id)}", {
+        "shopper_id": shopper, "product_id": product, "size": size, "is_gift": False,
+        "purchased_at": "2020-01-01T00:00:00Z", "window_closes_at": "2020-01-31T00:00:00Z",
+    })
+
+
+def timed(what, work):
+    start = time.monotonic()
+    result = work()
+    print(f"{what}: {(time.monotonic() - start) * 1000:.0f} ms", flush=True)
+    return result
+
+
+def wait_until_up():
+    for _ in range(300):
+        try:
+            return urllib.request.urlopen(os.environ["URL"] + "/healthz").close()
+        except OSError:
+            time.sleep(0.1)
+    raise SystemExit("the server didn't start")
+
+
+def largest_requests():
+    sizes = [chr(0x1F300 + n) * 40 for n in range(200)]
+    product = {"name": "👕" * 200, "brand": "🧥" * 200, "sizes": sizes}
+    shirt, coat = "s" * 200, "c" * 200
+    for product_id in shirt, coat:
+        call("merchandiser", "PUT", f"/products/{product_id}", product)
+    assert call("storefront", "GET", f"/products/{coat}") == product
+
+    for shopper in "abc":
+        buy(shopper * 199 + "1", shopper * 200, shirt, sizes[0])
+        buy(shopper * 199 + "2", shopper * 200, coat, sizes[-1])
+    buy("d" * 200, "d" * 200, shirt, sizes[0])
+    answer = ask_size("d" * 200, coat)
+    assert (answer["size"], answer["voters"], len(answer["votes"])) == (sizes[-1], 3, 200), answer
+
+
+def add_history():
+    """Shopper n always takes size n % 4. Everyone has the tee and the jeans, and eight garments of
+    which some are far more popular than others. Shopper 0 has one of everything. Half of p7's buyers
+    found it too tight."""
+    subprocess.run(["psql", os.environ["DATABASE_URL"], "-q", "-v", "ON_ERROR_STOP=1"], check=True,
+                   text=True, stdout=subprocess.DEVNULL, input=f"""
+      select setseed(0);
+      create temp table ids as
+        select 'p' || n as id from generate_series(1, {PRODUCTS}) n union values ('tee'), ('jeans');
+      insert into product select id, id, 'Acme' from ids;
+      insert into size select id, n::text, n + 1 from ids, generate_series(0, 3) n;
+      insert into purchase
+      select 'old' || row_number() over (), n::text, product, (n % 4)::text, false,
+        '2020-01-01', '2020-01-31', case when product = 'p7' and n % 8 < 4 then 'too_tight' end
+      from (
+        select n, case k when 1 then 'tee' when 2 then 'jeans'
+          else 'p' || 1 + floor({PRODUCTS} * random() ^ 3) end as product
+        from generate_series(1, {SHOPPERS - 1}) n, generate_series(1, 10) k
+        union all select 0, id from ids
+      ) sale;
+      vacuum analyze product, size, purchase;
+    """)
+
+
+def large_shop():
+    timed(f"adding the history of {SHOPPERS} shoppers", add_history)
+    for shopper in 1, 0:
+        answer = timed(f"the best seller for shopper {shopper}", lambda: ask_size(str(shopper), "jeans"))
+        assert (answer["size"], answer["voters"]) == (str(shopper), SHOPPERS // 4 - 1), answer
+        timed(f"a rare product for shopper {shopper}", lambda: ask_size(str(shopper), "p1900"))
+
+    report = timed("the report", lambda: call("merchandiser", "GET", "/reports/runs-small"))
+    assert [item["product_id"] for item in report["items"]] == ["p7"], report
+
+    def browse(n):
+        assert ask_size(str(n), f"p{n * 7}")["size"] in (None, str(n % 4))
+
+    def order(n):
+        buy(f"new{n}", f"newcomer{n}", "tee", "1")
+
+    with ThreadPoolExecutor(8) as pool:
+        timed("200 product pages, 8 at a time", lambda: list(pool.map(browse, range(1, 201))))
+        timed("1,000 purchases, 8 at a time", lambda: list(pool.map(order, range(1000))))
+    timed("the best seller again", lambda: ask_size("1", "jeans"))
+
+
+tokens = {f"{role.upper()}_TOKENS": f"{role}:[REDACTED]{role}" for role in ROLES}
+server = subprocess.Popen([os.environ["PROGRAM"]], env=os.environ | tokens)
+try:
+    wait_until_up()
+    largest_requests()
+    large_shop()
+finally:
+    server.terminate()
+    server.wait()

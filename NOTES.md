@@ -24,3 +24,28 @@
 5. When the evidence is thin, I get no size rather than a guess.
 6. Only the order system can change what was bought or returned, and nobody is shown another
    shopper's purchases, only counts.
+
+## Other rules
+
+- The order system gives each purchase's return window. Sending the purchase again replaces its
+  dates and its gift flag, so the last one sent wins, and leaves its return alone. Sending it with
+  another shopper, product or size gets 409: cancel it, and use a new id.
+- A purchase of a product or a size that isn't in the catalog gets 422, and a return of an unknown
+  purchase gets 404. Nothing is stored, so the order system has to send it again later.
+- A return counts at once, even if it's reported after the window. Its reason can be corrected, but
+  it can't be taken back.
+- A size that the shopper returned for its fit stays ruled out, even if they later keep one.
+- A shopper never votes on their own size, even if they've kept this product before.
+- If a voter's latest purchases were made at the same moment, the vote is for the larger size. If
+  that size came back both ways, it's a vote for too small.
+- A shopper whom the service has never heard of gets `too_few_votes`, and not an error.
+- The report counts each buyer of a product once, including those who can still return it, and
+  leaves out gifts and canceled orders. One who returned it both as too small and as too large is
+  in neither count. Its percentage is rounded down, and a page has up to 100 products.
+- A chart can gain sizes or be reordered. Dropping a size that was bought gets 409.
+- Ids and sizes are compared exactly, so "m" isn't "M". An id has up to 200 bytes, and no slash if
+  it goes in a path. A name or a brand has up to 200 characters, and a chart up to 200 sizes of up to
+  40 characters. Nothing limits how many products and purchases the retailer's own systems store.
+- All three token settings are required. A token that's in several has only the first role of
+  merchandiser, order system and storefront. The storefront may ask about any shopper, so its token
+  belongs on a server, and not in a browser.

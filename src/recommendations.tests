@@ -51,16 +51,30 @@ const places: List<(Text, Text, Text)> = [
   ("bo", "coat", "L"),
 ]
 
-test "a purchase counts only after its window closes, and stops if it's returned late" {
+test "a purchase counts only after its own window closes, and stops if it's returned late" {
+  (shopper, product, size) = places[each(0..3)]
+  window_days = each(1, 30, 365)
+  with_peers(() => {
+    id = "{shopper}-{product}"
+    _ = buy(id, shopper, product, size, days_ago: window_days - 1, window_days: window_days)
+    move_clock(day - 1s)
+    expect coat_for_ann() == "too_few_votes"
+    move_clock(2s)
+    expect coat_for_ann() == "L"
+    _ = send_back(id, "damaged")
+    expect coat_for_ann() == "too_few_votes"
+  })
+}
+
+test "a final sale counts at once, and one that can be returned for centuries doesn't" {
   (shopper, product, size) = places[each(0..3)]
   with_peers(() => {
-    _ = buy("{shopper}-{product}", shopper, product, size, days_ago: 29)
-    move_clock(day - 1m)
+    id = "{shopper}-{product}"
+    _ = buy(id, shopper, product, size, days_ago: 10_000, window_days: 2_000_000)
     expect coat_for_ann() == "too_few_votes"
-    move_clock(2m)
+    _ = buy(id, shopper, product, size, days_ago: 0, window_days: 0)
+    move_clock(1s)
     expect coat_for_ann() == "L"
-    _ = send_back("{shopper}-{product}", "damaged")
-    expect coat_for_ann() == "too_few_votes"
   })
 }
 

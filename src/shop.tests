@@ -30,7 +30,7 @@ pub fn list_product(id: Str, sizes: List<Text> = ["S", "M", "L", "XL"]) -> Reply
   merchandiser().put("/products/{id}", body)
 }
 
-// By default it was bought long enough ago that its 30-day return window has closed. Purchases that
+// By default it was bought long enough ago that its return window has closed. Purchases that
 // share a `now` and a `days_ago` were made at the same moment, as in one order.
 pub fn buy(
   id: Str,
@@ -40,6 +40,7 @@ pub fn buy(
   days_ago: Int = 60,
   is_gift: Bool = false,
   now: Moment? = none,
+  window_days: Int = 30,
 ) -> Reply {
   purchased_at = (now else Clock.now()) - day * days_ago
   body = json.object()
@@ -48,7 +49,7 @@ pub fn buy(
     .put("size", size)
     .put("is_gift", is_gift)
     .put("purchased_at", purchased_at)
-    .put("window_closes_at", purchased_at + day * 30)
+    .put("window_closes_at", purchased_at + day * window_days)
 
   order_system().put("/purchases/{id}", body.finish())
 }

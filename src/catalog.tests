@@ -34,6 +34,15 @@ test "sizes can be added, dropped and put in another order" {
   })
 }
 
+test "a product's name and brand can be corrected" {
+  with_server(() => {
+    _ = list_product("shirt", ["M"])
+    body = `{"name":"Oxford shirt","brand":"Nord","sizes":["M"]}`
+    expect merchandiser().put("/products/shirt", body).status() == 204
+    expect merchandiser().get("/products/shirt").body == body
+  })
+}
+
 test "a chart that's empty, or has a blank or repeated size, is refused" {
   with_server(() => {
     expect list_product("shirt", []).status() == 400

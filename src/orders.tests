@@ -66,6 +66,16 @@ test "the window and the gift flag can be corrected, but not who bought what" {
   })
 }
 
+test "each date and the gift flag can be corrected by itself, and corrected back" {
+  (from, to) = each(("false", "true"), ("2027-01-01", "2026-12-01"), ("01-31", "02-28"))
+  with_shirt(() => {
+    for body in [sample, sample.replace(from, to), sample] {
+      expect put_status(body) == 204
+      expect order_system().get("/purchases/1").body == body.replace("\n", "")
+    }
+  })
+}
+
 test "a purchase that's sent three times at once is stored once" {
   with_shirt(() => {
     statuses = simulate(only: [], () => tasks.map_index(3, _ => put_status(sample)))

@@ -86,6 +86,15 @@ test "a gift never counts" {
   })
 }
 
+test "a purchase that was sent as a gift counts once that's corrected" {
+  (shopper, product, size) = places[each(0..3)]
+  with_peers(() => {
+    _ = buy("{shopper}-{product}", shopper, product, size, is_gift: true)
+    _ = buy("{shopper}-{product}", shopper, product, size, is_gift: false)
+    expect coat_for_ann() == "L"
+  })
+}
+
 test "a shopper has one vote, however much they bought, and none on their own size" {
   with_peers(() => {
     for n in 0..3 {
@@ -116,5 +125,45 @@ test "a size that the shopper returned as too small is withheld at once, even if
     expect coat_for_ann() == "L"
     _ = send_back("ann-coat", reason)
     expect coat_for_ann() == "ruled_out"
+  })
+}
+
+test "a return rules out whatever its latest reason says" {
+  with_peers(() => {
+    _ = buy("ann-coat", "ann", "coat", "XL")
+    for (reason, answer) in [
+      ("changed_mind", "L"),
+      ("too_tight", "ruled_out"),
+      ("too_loose", "L"),
+      ("too_short", "ruled_out"),
+      ("damaged", "L"),
+    ] {
+      _ = send_back("ann-coat", reason)
+      expect coat_for_ann() == answer
+    }
+  })
+}
+
+test "a size stays ruled out, even if the shopper later keeps one" {
+  reason = each("too_small", "too_large")
+  with_peers(() => {
+    _ = buy("first", "ann", "coat", "L", days_ago: 90)
+    _ = send_back("first", reason)
+    _ = buy("second", "ann", "coat", "L")
+    expect coat_for_ann() == "ruled_out"
+  })
+}
+
+test "after a chart is reordered, votes stay with their sizes and returns follow the new order" {
+  with_peers(() => {
+    _ = buy("ann-coat", "ann", "coat", "M")
+    _ = send_back("ann-coat", "too_small")
+    _ = list_product("coat", ["XS", "S", "M", "L"])
+    expect coat_for_ann() == "L"
+
+    _ = list_product("coat", ["L", "M"])
+    expect coat_for_ann() == "ruled_out"
+    expect ask_size("ann", "coat").json_at("votes.0")
+      == `{"size":"L","kept":3,"too_small":0,"too_large":0}`
   })
 }

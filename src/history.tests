@@ -1,0 +1,132 @@
+// Random order histories. A Shop sends each event to the server, and keeps a plain record of what
+// should now be true, for the models to read. It shares no code with the server.
+import random { Rng }
+import server/scenarios { day, move_clock }
+import ./shop { buy, list_product, send_back }
+
+pub const products: List<Text> = ["shirt", "coat", "jeans"]
+pub const shopper_count = 16
+const labels: List<Text> = ["S", "M", "L"]
+const small_reasons: List<Text> = ["too_small", "too_tight", "too_short"]
+const large_reasons: List<Text> = ["too_large", "too_loose", "too_long"]
+const other_reasons: List<Text> = ["damaged", "changed_mind", "other", "canceled"]
+const reasons: List<Text> = small_reasons + large_reasons + other_reasons
+
+pub data Sale {
+  shopper: Int,
+  product: Text,
+  size: Text,
+  days_ago: Int,
+  window_days: Int,
+  is_gift: Bool,
+  reason: Text?,
+}
+
+// The clock is a little past the whole day, so a window that closes today has closed.
+pub fn Sale.is_kept(self) -> Bool {
+  not @is_gift and @reason is none and @days_ago >= @window_days
+}
+
+pub fn Sale.was_small(self) -> Bool { @reason is some(reason) and small_reasons.has(reason) }
+pub fn Sale.was_large(self) -> Bool { @reason is some(reason) and large_reasons.has(reason) }
+
+// A sale's id is its position in `sales`.
+pub type Shop {
+  pub readonly charts: Map<Text, List<Text>> = Map(),
+  pub readonly sales: List<Sale> = [],
+  today: Moment,
+  rng: Rng,
+}
+
+// Lists the products, and makes some sales.
+pub fn Shop.open(seed: u64) -> Shop {
+  var shop = Shop { today: Clock.now(), rng: random.new(seed) }
+  move_clock(1s)
+  for product in products { shop.set_chart(product, labels) }
+  for _ in 0..140 { shop.sell() }
+  shop
+}
+
+// Corrections, late returns, new sales and new charts arrive, and some windows close.
+pub fn Shop.carry_on(edit self) {
+  for _ in 0..60 {
+    id = @rng.below(@sales.size)
+    match @rng.below(12) {
+      0..=4 => @correct(id)
+      5..=6 => @return_for_any_reason(id)
+      7 => @reuse_id(id)
+      8 => @reorder(@pick(products))
+      9 => @pass_day()
+      else => @sell()
+    }
+  }
+}
+
+fn Shop.pick<T: Copy>(edit self, items: [T]) -> T { items[@rng.below(items.size)] }
+
+fn Shop.set_chart(edit self, product: Text, chart: List<Text>) {
+  expect list_product(product, chart).status() == 204
+  @charts[product] = chart
+}
+
+// XS never sells, so it can come and go.
+fn Shop.reorder(edit self, product: Text) {
+  var chart = if @rng.below(2) == 0 { labels + ["XS"] } else { labels }
+  @rng.shuffle(edit chart)
+  @set_chart(product, chart)
+}
+
+fn Shop.send(self, id: Int, sale: Sale) -> Int {
+  Sale { shopper, product, size, days_ago, window_days, is_gift, reason: _ } = sale
+  buy("{id}", "{shopper}", product, size, days_ago, is_gift, @today, window_days).status()
+}
+
+// Draws again all that a correction can change.
+fn Shop.with_new_terms(edit self, sale: Sale) -> Sale {
+  Sale {
+    ..sale,
+    days_ago: @pick([12, 29, 31, 60, 60, 400, 400]),
+    window_days: @pick([0, 14, 30, 30, 30, 90]),
+    is_gift: @rng.below(8) == 0,
+  }
+}
+
+// Most shoppers take their usual size, so that there's often a size to recommend.
+fn Shop.sell(edit self) {
+  (id, shopper, product) = (@sales.size, @rng.below(shopper_count), @pick(products))
+  size = if @rng.below(4) == 0 { @pick(labels) } else if shopper < 12 { "M" } else { "L" }
+  @sales.push(Sale {
+    shopper,
+    product,
+    size,
+    days_ago: 0,
+    window_days: 0,
+    is_gift: false,
+    reason: none,
+  })
+
+  @correct(id)
+  if @rng.below(3) == 0 { @return_for_any_reason(id) }
+}
+
+fn Shop.correct(edit self, id: Int) {
+  @sales[id] = @with_new_terms(@sales[id])
+  expect @send(id, @sales[id]) == 204
+}
+
+fn Shop.reuse_id(edit self, id: Int) {
+  other = @with_new_terms(Sale { ..@sales[id], shopper: (@sales[id].shopper + 1) % shopper_count })
+  expect @send(id, other) == 409
+}
+
+fn Shop.return_for_any_reason(edit self, id: Int) {
+  reason = @pick(reasons)
+  expect send_back("{id}", reason).status() == 204
+  @sales[id].reason = reason
+}
+
+fn Shop.pass_day(edit self) {
+  move_clock(day)
+  @today += day
+  for edit sale in @sales { sale.days_ago += 1 }
+}

@@ -1,6 +1,6 @@
 // Compares the server's recommendations with a slow, plain reading of the rules, on random order
 // histories. The model shares no code with the server.
-import json
+import json { Json }
 import server/scenarios
 import ./history { Sale, Shop, products, shopper_count }
 import ./shop { ask_size, with_server }
@@ -44,43 +44,59 @@ fn speaks_against(chart: [Text], sale: Sale, size: Text) -> Bool {
 
 fn keepers(votes: [Sale], size: Str) -> Int { votes.count(v => v.is_kept() and v.size == size) }
 
-fn size_for(chart: [Text], votes: [Sale], own: [Sale]) -> Text? {
-  scores = chart.map(size => {
-    kept = keepers(votes, size)
-    is_backed = kept >= 3 and kept > votes.count(vote => speaks_against(chart, vote, size))
-    is_allowed = not own.any(sale => not sale.is_gift and speaks_against(chart, sale, size))
-    if is_backed and is_allowed { kept } else { 0 }
-  })
+// The whole reply. Comparing all of it also shows that the server sends nothing else.
+data Counts { size: Text, kept: Int, too_small: Int, too_large: Int }
+data Answer { size: Text? = none, why_not: Text? = none, voters: Int, votes: List<Counts> }
+Answer is Json { writes_null = true }
 
-  best = try scores.find_max_by(score => score)
-  if scores[best] == 0 or scores.count(score => score == scores[best]) > 1 { return none }
-  if own.any(sale => sale.was_small() and sale.size == chart[best]) { return none }
-  chart[best]
+fn counts_for(votes: [Sale], size: Text) -> Counts {
+  Counts {
+    size,
+    kept: keepers(votes, size),
+    too_small: votes.count(vote => vote.size == size and vote.was_small()),
+    too_large: votes.count(vote => vote.size == size and vote.was_large()),
+  }
 }
 
-// Returns how many of the answers named a size.
-fn compare(shop: Shop) -> Int {
-  var named = 0
+fn answer_for(chart: [Text], votes: [Sale], own: [Sale]) -> Answer {
+  counted = Answer { voters: votes.size, votes: chart.map(size => counts_for(votes, size)) }
+  popular = chart.filter(size => keepers(votes, size) >= 3)
+  if popular.is_empty() { return Answer { ..counted, why_not: "too_few_votes" } }
+
+  backed = popular.filter(size => {
+    keepers(votes, size) > votes.count(vote => speaks_against(chart, vote, size))
+  })
+
+  if backed.is_empty() { return Answer { ..counted, why_not: "no_agreement" } }
+
+  allowed =
+    backed.filter(size => not own.any(s => not s.is_gift and speaks_against(chart, s, size)))
+  if allowed.is_empty() { return Answer { ..counted, why_not: "ruled_out" } }
+
+  [best] = allowed.filter(a => allowed.all(b => keepers(votes, a) >= keepers(votes, b)))
+    else return Answer { ..counted, why_not: "no_agreement" }
+
+  is_withheld = own.any(sale => sale.was_small() and sale.size == best)
+  if is_withheld {
+    Answer { ..counted, why_not: "ruled_out" }
+  } else {
+    Answer { ..counted, size: best }
+  }
+}
+
+// Asks about each product for each shopper, and returns the answers.
+fn compare(shop: Shop) -> List<Answer> {
+  var answers = List<Answer>()
   for shopper in 0..shopper_count {
     for product, chart in shop.charts {
-      reply = ask_size("{shopper}", product)
-      votes = votes_for(chart, shop.sales, shopper, product)
-      expect reply.int_at("voters") == votes.size
-      for at, size in chart {
-        here = votes.filter(vote => vote.size == size)
-        expect reply.int_at("votes.{at}.kept") == here.count(vote => vote.is_kept())
-        expect reply.int_at("votes.{at}.too_small") == here.count(vote => vote.was_small())
-        expect reply.int_at("votes.{at}.too_large") == here.count(vote => vote.was_large())
-      }
-
       own = shop.sales.filter(s => s.shopper == shopper and s.product == product)
-      expected = size_for(chart, votes, own)
-      expect reply.json_at("size") == json.encode(expected)
-      if expected is not none { named += 1 }
+      expected = answer_for(chart, votes_for(chart, shop.sales, shopper, product), own)
+      expect ask_size("{shopper}", product).body == json.encode(expected)
+      answers.push(expected)
     }
   }
 
-  named
+  answers
 }
 
 test "the server's answers agree with the model's, before and after corrections" (seed: u64) {
@@ -93,6 +109,12 @@ test "the server's answers agree with the model's, before and after corrections"
   })
 }
 
-test "a random history has answers with a size, and answers without" {
-  with_server(() => { expect 5 <= compare(Shop.open(1)) <= 43 })
+test "a random history has answers with a size, and each reason for giving none" {
+  with_server(() => {
+    answers = compare(Shop.open(1))
+    expect 5 <= answers.count(answer => answer.size is not none) <= 43
+    for doubt in ["too_few_votes", "no_agreement", "ruled_out"] {
+      expect answers.any(answer => answer.why_not == some(doubt))
+    }
+  })
 }

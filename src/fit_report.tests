@@ -1,4 +1,6 @@
+import json
 import server/scenarios
+import ./history { Sale, Shop, mostly_small, products, shopper_count }
 import ./shop { buy, list_product, merchandiser, order_system, send_back, storefront, with_server }
 
 with scenarios
@@ -57,6 +59,30 @@ test "a buyer counts once, and gifts and canceled orders don't count" {
   })
 }
 
+test "each reason counts as too small, as too large, as neither, or not at all" {
+  (reason, buyers, too_small, too_large) = each(
+    ("too_small", 6, 6, 0),
+    ("too_tight", 6, 6, 0),
+    ("too_short", 6, 6, 0),
+    ("too_large", 6, 5, 1),
+    ("too_loose", 6, 5, 1),
+    ("too_long", 6, 5, 1),
+    ("damaged", 6, 5, 0),
+    ("changed_mind", 6, 5, 0),
+    ("other", 6, 5, 0),
+    ("canceled", 5, 5, 0),
+  )
+
+  with_server(() => {
+    sell("coat", small: 5)
+    buy_and_return("ann", "coat", "M", reason)
+    report = merchandiser().get(path)
+    expect report.int_at("items.0.buyers") == buyers
+    expect report.int_at("items.0.too_small") == too_small
+    expect report.int_at("items.0.too_large") == too_large
+  })
+}
+
 test "the worst products come first, a page at a time" {
   with_server(() => {
     sell("coat", small: 5, quiet: 1)
@@ -68,5 +94,71 @@ test "the worst products come first, a page at a time" {
     expect first.text_at("items.1.product_id") == "jeans"
     rest = merchandiser().get("{path}?limit=2&after={first.text_at("next")}")
     expect rest.int_at("items.size") == 1 and rest.text_at("items.0.product_id") == "coat"
+  })
+}
+
+// ## A plain model, which shares no code with the server
+
+data Line {
+  product_id: Text,
+  name: Text,
+  brand: Text,
+  buyers: Int,
+  too_small: Int,
+  too_large: Int,
+  percent_too_small: Int,
+}
+
+Line is json.Json
+
+fn line_if_small(sales: [Sale], product: Text) -> Line? {
+  var buyers = 0, too_small = 0, too_large = 0
+  for shopper in 0..shopper_count {
+    theirs = sales
+      .filter(s => s.shopper == shopper and s.product == product)
+      .filter(s => not s.is_gift and s.reason != some("canceled"))
+    (was_small, was_large) = (theirs.any(s => s.was_small()), theirs.any(s => s.was_large()))
+    if not theirs.is_empty() { buyers += 1 }
+    if was_small and not was_large { too_small += 1 }
+    if was_large and not was_small { too_large += 1 }
+  }
+
+  if too_small < 5 or too_small * 5 < buyers or too_small < too_large * 2 { return none }
+  percent_too_small = too_small * 100 / buyers
+  Line {
+    product_id: product,
+    name: product,
+    brand: "Acme",
+    buyers,
+    too_small,
+    too_large,
+    percent_too_small,
+  }
+}
+
+// Returns how many products run small.
+fn compare(shop: Shop) -> Int {
+  expected = products
+    .filter_map(product => line_if_small(shop.sales, product))
+    .sorted_by(line => (line.percent_too_small, line.product_id[..]))
+    .reversed()
+
+  expect merchandiser().get(path).json_at("items") == json.encode(expected)
+  expected.size
+}
+
+test "the report agrees with the model's, before and after corrections" (seed: u64) {
+  set_time_limit(5m)
+  with_server(() => {
+    var shop = Shop.open(seed, mostly_small)
+    _ = compare(shop)
+    shop.carry_on()
+    _ = compare(shop)
+  })
+}
+
+test "a random history has products that run small, and products that don't" {
+  with_server(() => {
+    expect 0 < compare(Shop.open(1, mostly_small)) < products.size
   })
 }

@@ -10,7 +10,10 @@ const labels: List<Text> = ["S", "M", "L"]
 const small_reasons: List<Text> = ["too_small", "too_tight", "too_short"]
 const large_reasons: List<Text> = ["too_large", "too_loose", "too_long"]
 const other_reasons: List<Text> = ["damaged", "changed_mind", "other", "canceled"]
-const reasons: List<Text> = small_reasons + large_reasons + other_reasons
+const every_reason: List<Text> = small_reasons + large_reasons + other_reasons
+
+// With these, a product is about as likely to run small as not.
+pub const mostly_small: List<Text> = every_reason + small_reasons + small_reasons + small_reasons
 
 pub data Sale {
   shopper: Int,
@@ -34,13 +37,14 @@ pub fn Sale.was_large(self) -> Bool { @reason is some(reason) and large_reasons.
 pub type Shop {
   pub readonly charts: Map<Text, List<Text>> = Map(),
   pub readonly sales: List<Sale> = [],
+  reasons: List<Text>,
   today: Moment,
   rng: Rng,
 }
 
-// Lists the products, and makes some sales.
-pub fn Shop.open(seed: u64) -> Shop {
-  var shop = Shop { today: Clock.now(), rng: random.new(seed) }
+// Lists the products, and makes some sales. Each return's reason is drawn from `reasons`.
+pub fn Shop.open(seed: u64, reasons: List<Text> = every_reason) -> Shop {
+  var shop = Shop { reasons, today: Clock.now(), rng: random.new(seed) }
   move_clock(1s)
   for product in products { shop.set_chart(product, labels) }
   for _ in 0..140 { shop.sell() }
@@ -120,7 +124,7 @@ fn Shop.reuse_id(edit self, id: Int) {
 }
 
 fn Shop.return_for_any_reason(edit self, id: Int) {
-  reason = @pick(reasons)
+  reason = @pick(@reasons)
   expect send_back("{id}", reason).status() == 204
   @sales[id].reason = reason
 }

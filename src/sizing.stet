@@ -22,6 +22,10 @@ pub type Choice = size_at(Size) | withheld(Doubt)
 
 // Whoever found a size too small would find the smaller ones so too, and likewise for too large.
 fn votes_against(chart: [Tally], at: Size) -> Int {
+  claim if at < chart.size { result == objections(chart, at) } by {
+    objections_as_slices(chart, at, chart.size)
+  }
+
   chart[at..].sum(tally => tally.too_small) + chart[..at + 1].sum(tally => tally.too_large)
 }
 
@@ -30,6 +34,8 @@ fn is_supported(chart: [Tally], at: Size) -> Bool {
 }
 
 fn is_ruled_out(chart: [Tally], at: Size, returned: [Returned]) -> Bool {
+  claim if at < chart.size { result == not may_fit(chart, at, returned) }
+
   returned.any(own => match own.misfit {
     :too_small => chart[at..].any(tally => tally.size == own.size)
     :too_large => chart[..at + 1].any(tally => tally.size == own.size)
@@ -38,12 +44,6 @@ fn is_ruled_out(chart: [Tally], at: Size, returned: [Returned]) -> Bool {
 
 fn is_candidate(chart: [Tally], at: Size, returned: [Returned]) -> Bool {
   is_supported(chart, at) and not is_ruled_out(chart, at, returned)
-}
-
-spec fn is_winner(chart: [Tally], at: Int, returned: [Returned]) -> Bool {
-  0 <= at < chart.size and is_candidate(chart, at, returned) and every other in 0..chart.size {
-    if other != at and is_candidate(chart, other, returned) { chart[other].kept < chart[at].kept }
-  }
 }
 
 pub fn choose(chart: [Tally], returned: [Returned]) -> Choice {
@@ -98,6 +98,14 @@ pub fn recommend(chart: [Tally], returned: [Returned], small_gifts: [Text]) -> R
     }
   }
 
+  claim every own in returned {
+    every at in 0..chart.size {
+      if own.misfit is :too_large and own.size == chart[at].size and result.size is some(size) {
+        any smaller in 0..at { chart[smaller].size == size }
+      }
+    }
+  }
+
   // Nor one that hardly anyone kept, or that came back as often as it was kept.
   claim if result.size is some(size) {
     any tally in chart {
@@ -113,4 +121,60 @@ pub fn recommend(chart: [Tally], returned: [Returned], small_gifts: [Text]) -> R
 
   voters = chart.sum(tally => tally.kept + tally.too_small + tally.too_large)
   Recommendation { size, why_not, voters, votes: chart }
+}
+
+// ## The rules, for the claims above
+// These call none of the code and use none of its constants, so that a slip in it can't change what
+// it's held to.
+
+// Whether a return of the size at `returned_at` says that the one at `at` won't fit.
+spec fn speaks_against(misfit: Misfit, returned_at: Int, at: Int) -> Bool {
+  match misfit {
+    :too_small => at <= returned_at
+    :too_large => at >= returned_at
+  }
+}
+
+// How many of the voters who returned the size at `other` spoke against the one at `at`.
+spec fn objections_from(chart: [Tally], other: Int, at: Int) -> Int {
+  tally = chart.get(other) else return 0
+  small = if speaks_against(:too_small, other, at) { tally.too_small } else { 0 }
+  large = if speaks_against(:too_large, other, at) { tally.too_large } else { 0 }
+  small + large
+}
+
+spec fn objections(chart: [Tally], at: Int) -> Int {
+  range_list(0, chart.size).sum(other => objections_from(chart, other, at))
+}
+
+spec fn has_backing(chart: [Tally], at: Int) -> Bool {
+  chart[at].kept >= 3 and chart[at].kept > objections(chart, at)
+}
+
+spec fn may_fit(chart: [Tally], at: Int, returned: [Returned]) -> Bool {
+  every own in returned {
+    every other in 0..chart.size {
+      if chart[other].size == own.size { not speaks_against(own.misfit, other, at) }
+    }
+  }
+}
+
+spec fn is_eligible(chart: [Tally], at: Int, returned: [Returned]) -> Bool {
+  has_backing(chart, at) and may_fit(chart, at, returned)
+}
+
+spec fn is_winner(chart: [Tally], at: Int, returned: [Returned]) -> Bool {
+  0 <= at < chart.size and is_eligible(chart, at, returned) and every other in 0..chart.size {
+    if other != at and is_eligible(chart, other, returned) { chart[other].kept < chart[at].kept }
+  }
+}
+
+// The objections from the first `count` sizes are two sums of slices, as the code has it.
+proof fn objections_as_slices(chart: [Tally], at: Int, count: Int) {
+  require 0 <= at < chart.size, 0 <= count <= chart.size
+  claim range_list(0, count).sum(other => objections_from(chart, other, at))
+    == chart[min(at, count)..count].sum(tally => tally.too_small)
+      + chart[..min(at + 1, count)].sum(tally => tally.too_large)
+
+  if count > 0 { objections_as_slices(chart, at, count - 1) }
 }

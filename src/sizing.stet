@@ -72,6 +72,8 @@ pub Recommendation is Json { writes_null = true }
 // say in the choice, but the shopper still isn't offered a size that they returned as too small.
 pub fn recommend(chart: [Tally], returned: [Returned], small_gifts: [Text]) -> Recommendation {
   claim result.votes == chart
+  claim result.voters
+    == chart.sum(t => t.kept) + chart.sum(t => t.too_small) + chart.sum(t => t.too_large)
   claim (result.size is none) == (result.why_not is not none)
 
   // A gift can withhold the winning size, but can't lead to another.
@@ -112,6 +114,24 @@ pub fn recommend(chart: [Tally], returned: [Returned], small_gifts: [Text]) -> R
       tally.size == size and tally.kept >= 3 and tally.kept > tally.too_small + tally.too_large
     }
   }
+
+  // Nor one that as many voters found too small, even in a larger size, or too large in a smaller.
+  claim if result.size is some(size) {
+    any at in 0..chart.size {
+      chart[at].size == size and every larger in at..chart.size {
+        every smaller in 0..at + 1 {
+          chart[larger].too_small + chart[smaller].too_large < chart[at].kept
+        }
+      }
+    }
+  }
+
+  // The reason for giving no size is the true one. In any other case it's `no_agreement`.
+  claim (result.why_not == some(:too_few_votes)) == every tally in chart { tally.kept < 3 }
+  claim (result.why_not == some(:ruled_out))
+    == (is_all_ruled_out(chart, returned) or any at in 0..chart.size {
+      is_winner(chart, at, returned) and small_gifts.has(chart[at].size)
+    })
 
   (size, why_not): (Text?, Doubt?) = match choose(chart, returned) {
     :size_at(at) if small_gifts.has(chart[at].size) => (none, :ruled_out)
@@ -161,6 +181,12 @@ spec fn may_fit(chart: [Tally], at: Int, returned: [Returned]) -> Bool {
 
 spec fn is_eligible(chart: [Tally], at: Int, returned: [Returned]) -> Bool {
   has_backing(chart, at) and may_fit(chart, at, returned)
+}
+
+// The votes back some size, and the shopper's own returns leave none of those.
+spec fn is_all_ruled_out(chart: [Tally], returned: [Returned]) -> Bool {
+  (any at in 0..chart.size { has_backing(chart, at) })
+    and every at in 0..chart.size { not is_eligible(chart, at, returned) }
 }
 
 spec fn is_winner(chart: [Tally], at: Int, returned: [Returned]) -> Bool {

@@ -17,6 +17,26 @@ pub fn add_routes(edit router: http.Router<Text>) {
 data ForShopper is http.Query { shopper_id: RetailerId }
 
 fn recommend(caller: Storefront, edit tx: Tx, id: RetailerId, query: ForShopper) -> Recommendation {
+  // The reply is sizing.stet's choice, from the votes that were counted for this shopper and
+  // product.
+  claim if succeeds {
+    any sizing.recommend(_, _, _) returned chosen { chosen == result }
+  }
+
+  claim before sizing.recommend(tallies, _, _) {
+    count_votes(_, _, query.shopper_id, id) returned tallies
+  }
+
+  // No size is given unless the returns could be read, and it's none that came back as too small.
+  claim if succeeds { misfits never failed }
+  claim every misfits(_, _, _) returned found {
+    if succeeds {
+      every own in found {
+        if own.misfit is :too_small { result.size != some(own.size) }
+      }
+    }
+  }
+
   evidence = access.evidence_for_sizing(caller)
   chart = count_votes(edit tx, evidence, query.shopper_id, id)
   if chart.is_empty() { fail error.not_found() }  // Every product has a size.

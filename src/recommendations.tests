@@ -1,4 +1,5 @@
-import server/scenarios { day, move_clock }
+import tasks
+import server/scenarios { becomes_true, day, move_clock }
 import ./shop {
   ask_size, buy, list_product, merchandiser, order_system, send_back, storefront, with_server,
 }
@@ -165,5 +166,39 @@ test "after a chart is reordered, votes stay with their sizes and returns follow
     expect coat_for_ann() == "ruled_out"
     expect ask_size("ann", "coat").json_at("votes.0")
       == `{"size":"L","kept":3,"too_small":0,"too_large":0}`
+  })
+}
+
+// A shopper's own returns and their gifts' are read by two statements. If those didn't share a
+// snapshot, a purchase that moved from one kind to the other between them would be in neither.
+test "a size that came back too small stays withheld while its gift flag is being corrected" {
+  was_gift = each(true, false)
+  with_peers(() => {
+    _ = buy("ann-coat", "ann", "coat", "L", is_gift: was_gift)
+    _ = send_back("ann-coat", "too_small")
+    (answers, status) = simulate(only: [], () => {
+      tasks.all(
+        () => tasks.map_index(2, _ => coat_for_ann()),
+        () => buy("ann-coat", "ann", "coat", "L", is_gift: not was_gift).status(),
+      )
+    })
+
+    expect status == 204 and answers == ["ruled_out", "ruled_out"]
+  })
+}
+
+test "whatever fails, a size isn't offered once its return as too small has been acknowledged" {
+  set_time_limit(5m)
+  with_peers(() => {
+    _ = buy("ann-coat", "ann", "coat", "L")
+    (sent, asked) = simulate(() => (send_back("ann-coat", "too_small"), ask_size("ann", "coat")))
+    expect becomes_true(5m, () => ask_size("ann", "coat").end is :status(200))
+    if sent.end is :status(204) {
+      if asked.end is :status(200) { expect asked.text_at("why_not") == "ruled_out" }
+    } else {
+      expect send_back("ann-coat", "too_small").status() == 204
+    }
+
+    expect coat_for_ann() == "ruled_out"
   })
 }

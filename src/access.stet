@@ -49,6 +49,8 @@ pub Merchandiser is verbs.Caller<Text> {
   checks = ["merchandiser"]
 
   fn admit(take by: SignedIn<Text>, _given: (), edit _tx: verbs.NoDatabase) -> Merchandiser {
+    claim succeeds == ((old by).role == Int(Role.merchandiser))
+
     insist_on(:merchandiser, by)
     Merchandiser {}
   }
@@ -60,6 +62,8 @@ pub OrderSystem is verbs.Caller<Text> {
   checks = ["order system"]
 
   fn admit(take by: SignedIn<Text>, _given: (), edit _tx: verbs.NoDatabase) -> OrderSystem {
+    claim succeeds == ((old by).role == Int(Role.order_system))
+
     insist_on(:order_system, by)
     OrderSystem {}
   }
@@ -72,6 +76,8 @@ pub Storefront is verbs.Caller<Text> {
   checks = ["storefront"]
 
   fn admit(take by: SignedIn<Text>, _given: (), edit _tx: verbs.NoDatabase) -> Storefront {
+    claim succeeds == ((old by).role == Int(Role.storefront))
+
     insist_on(:storefront, by)
     Storefront {}
   }

@@ -13,6 +13,9 @@ import ./fit_report
 import ./orders
 import ./recommendations
 
+// Only these handlers write to the database, apart from the migrations.
+claim never uses Db.write except [catalog.put_product, orders.put_purchase, orders.put_return]
+
 fn add_routes(edit router: http.Router<Text>) {
   // Every write is a PUT under the retailer's own id, so a repeat needs no key to be harmless.
   router.ignore_idempotency_keys()

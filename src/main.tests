@@ -1,5 +1,5 @@
 // What has to hold across the routes.
-import server/scenarios { anonymous, becomes_true, checkpoint, set_peer }
+import server/scenarios { anonymous, becomes_true, checkpoint, served_routes, set_peer, start }
 import ./shop { ask_size, buy, client, list_product, send_back, with_server }
 
 with scenarios
@@ -7,12 +7,12 @@ with scenarios
 const roles: List<Text> = ["merchandiser", "order-system", "storefront"]
 
 const routes: List<(Text, Text, List<Text>)> = [
-  ("PUT", "/products/coat", ["merchandiser"]),
-  ("GET", "/products/coat", roles),
-  ("PUT", "/purchases/1", ["order-system"]),
-  ("GET", "/purchases/1", ["order-system"]),
-  ("PUT", "/purchases/1/return", ["order-system"]),
-  ("GET", "/products/coat/recommendation?shopper_id=ann", ["storefront"]),
+  ("PUT", "/products/:id", ["merchandiser"]),
+  ("GET", "/products/:id", roles),
+  ("PUT", "/purchases/:id", ["order-system"]),
+  ("GET", "/purchases/:id", ["order-system"]),
+  ("PUT", "/purchases/:id/return", ["order-system"]),
+  ("GET", "/products/:id/recommendation", ["storefront"]),
   ("GET", "/reports/runs-small", ["merchandiser"]),
 ]
 
@@ -23,8 +23,9 @@ fn status_of(caller: scenarios.TestClient, method: Str, path: Str) -> Int {
 test "each route lets in its own roles, and nobody else" {
   with_server(() => {
     _ = list_product("coat")
-    _ = buy("1", "ann", "coat", "M")
-    for (method, path, allowed) in routes {
+    _ = buy("coat", "ann", "coat", "M")
+    for (method, pattern, allowed) in routes {
+      path = pattern.replace(":id", "coat") + "?shopper_id=ann"
       expect status_of(anonymous(), method, path) == 401
       expect status_of(client("stranger"), method, path) == 401
 
@@ -33,6 +34,30 @@ test "each route lets in its own roles, and nobody else" {
       for role in roles {
         expect status_of(client(role), method, path) == if allowed.has(role) { let_in } else { 403 }
       }
+    }
+  })
+}
+
+test "the list of routes above leaves out only the readiness check" {
+  with_server(() => {
+    listed = routes.map(((method, pattern, _)) => "{method} {pattern}") + ["GET /healthz"]
+    expect Set.of(served_routes().map(((method, pattern)) => "{method} {pattern}"))
+      == Set.of(listed)
+    expect anonymous().get("/healthz").status() == 200
+  })
+}
+
+test "a token that's in several settings has only the first of its roles" {
+  with_server(() => {
+    start([
+      "ORDER_SYSTEM_TOKENS=a:token-for-the-merchandiser,b:token-for-the-order-system",
+      "STOREFRONT_TOKENS=c:token-for-the-merchandiser,d:token-for-the-order-system",
+    ])
+
+    expect list_product("coat").status() == 204 and buy("1", "ann", "coat", "M").status() == 204
+    expect client("merchandiser").get("/purchases/1").status() == 403
+    for role in ["merchandiser", "order-system"] {
+      expect client(role).get("/products/coat/recommendation?shopper_id=ann").status() == 403
     }
   })
 }

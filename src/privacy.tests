@@ -1,0 +1,73 @@
+// Plays a scene in two worlds that differ in one purchase. The order system can tell them apart,
+// and nobody else may.
+import server/scenarios { TestClient, anonymous }
+import server/two_worlds { Worlds }
+import ./shop { buy, list_product, merchandiser, order_system, send_back, storefront, with_server }
+
+with scenarios
+
+fn outsiders() -> List<TestClient> { [storefront(), merchandiser(), anonymous()] }
+
+// Everyone kept the shirt in M. The coat runs small, and L is the size to recommend to Ann and Ed.
+fn fill_shop(edit worlds: Worlds) {
+  for product in ["shirt", "coat"] { _ = list_product(product) }
+  for name in ["ann", "ed", "bo", "cy", "di"] { _ = buy("{name}-shirt", name, "shirt", "M") }
+  for name in ["bo", "cy", "di"] { _ = buy("{name}-coat", name, "coat", "L") }
+  for n in 0..5 {
+    _ = buy("tight-{n}", "stranger-{n}", "coat", "M")
+    _ = send_back("tight-{n}", "too_tight")
+  }
+
+  worlds.also_get(["ann", "ed"].map(name => "/products/coat/recommendation?shopper_id={name}"))
+}
+
+test "nobody can tell that a gift was bought, or that it came back other than as too small" {
+  set_time_limit(5m)
+  reason = each("", "too_large")
+  two_worlds.run(with_server, worlds => {
+    fill_shop(edit worlds)
+    _ = worlds.secretly(owner: order_system(), outsiders: outsiders(), () => {
+      bought = buy("secret", "ed", "coat", "L", is_gift: true)
+      if reason == "" { bought } else { send_back("secret", reason) }
+    })
+  })
+}
+
+test "a vote doesn't give away its purchase's id, its dates or the words of its return" {
+  set_time_limit(5m)
+  two_worlds.run(with_server, worlds => {
+    fill_shop(edit worlds)
+    _ = worlds.secretly_either(
+      owner: order_system(),
+      outsiders: outsiders(),
+      () => {
+        _ = buy("secret-1", "ed", "coat", "M", days_ago: 60)
+        send_back("secret-1", "too_tight")
+      },
+      () => {
+        _ = buy("secret-2", "ed", "coat", "M", days_ago: 5)
+        send_back("secret-2", "too_short")
+      },
+    )
+  })
+}
+
+// The storefront isn't an outsider here, since it may ask for either shopper's size.
+test "a merchandiser can't tell who sent a product back" {
+  set_time_limit(5m)
+  two_worlds.run(with_server, worlds => {
+    fill_shop(edit worlds)
+    _ = worlds.secretly_either(
+      owner: order_system(),
+      outsiders: [merchandiser(), anonymous()],
+      () => {
+        _ = buy("secret", "ann", "coat", "M")
+        send_back("secret", "too_tight")
+      },
+      () => {
+        _ = buy("secret", "ed", "coat", "M")
+        send_back("secret", "too_tight")
+      },
+    )
+  })
+}

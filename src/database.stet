@@ -1,5 +1,6 @@
 // The tables. Every statement in the program is checked against them.
 import server/db
+import server/db_rules
 
 pub type Migrations {}
 
@@ -52,6 +53,12 @@ pub Migrations is db.Schema {
         create index purchase_by_product on purchase (product_id, shopper_id)
           include (size, is_gift, return_reason, window_closes_at, purchased_at)
         """,
+    ),
+    // Without its reason, a garment that came back would count as kept.
+    db_rules.on_update(
+      "return_is_final",
+      "purchase",
+      "old.return_reason is null or new.return_reason is not null",
     ),
   ]
 }

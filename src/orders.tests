@@ -1,4 +1,5 @@
 import tasks
+import server/db
 import server/scenarios { kill, start }
 import server/test_db
 import ./shop { buy, list_product, merchandiser, order_system, send_back, with_server }
@@ -116,5 +117,20 @@ test "sending a purchase again doesn't undo its return, even at the same moment"
     expect statuses == (204, 204)
     expect put_status(sample) == 204
     expect stored_reason() == "too_tight"
+  })
+}
+
+test "a return can't be taken back, even by a statement that no route sends" {
+  with_shirt(() => {
+    _ = put_status(sample)
+    _ = send_back("1", "too_tight")
+    expect order_system().put("/purchases/1/return", `{"reason":null}`).status() == 400
+
+    with db.Pool = db.new_pool(), db.Db = test_db.of_scene() {
+      db.transaction(tx => tx.must_change("update purchase set return_reason = 'too_long'"))
+      expect db.transaction(tx => tx.must_change("update purchase set return_reason = null")) fails
+    }
+
+    expect stored_reason() == "too_long"
   })
 }

@@ -111,9 +111,13 @@ def large_shop():
     def order(n):
         buy(f"new{n}", f"newcomer{n}", "tee", "1")
 
+    def send_back(n):
+        call("order_system", "PUT", f"/purchases/new{n}/return", {"reason": "damaged"})
+
     with ThreadPoolExecutor(8) as pool:
         timed("200 product pages, 8 at a time", lambda: list(pool.map(browse, range(1, 201))))
         timed("1,000 purchases, 8 at a time", lambda: list(pool.map(order, range(1000))))
+        timed("1,000 returns, 8 at a time", lambda: list(pool.map(send_back, range(1000))))
     timed("the best seller again", lambda: ask_size("1", "jeans"))
 
 

@@ -8,7 +8,11 @@ import server/verbs { Verbs }
 import ./access { Merchandiser }
 
 pub fn add_routes(edit router: http.Router<Text>) {
-  router.change("PUT /products/:id", put_product)
+  // The largest product takes about 100 KB, if its JSON escapes every character.
+  router.with(http.Options { max_body: 131_072 }, group => {
+    group.change("PUT /products/:id", put_product)
+  })
+
   router.read("GET /products/:id", show_product)
 }
 

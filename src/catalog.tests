@@ -87,3 +87,24 @@ test "if a size is bought and dropped at once, only one of those happens" {
     expect chart_of("shirt") == if statuses.0 == 204 { `["S","M"]` } else { `["M"]` }
   })
 }
+
+// Many JSON writers escape all but ASCII, and this character then takes twelve bytes.
+const shirt_sign: Str = `\ud83d\udc55`
+
+fn put_long_product(id: Int, name: Int, brand: Int, sizes: Int, label: Int) -> Int {
+  labels = List.filled_by(sizes, n => "\"{shirt_sign.repeat(label - 3)}{n.zero_pad(3)}\"")
+  body = "\{\"name\":\"{shirt_sign.repeat(name)}\",\"brand\":\"{shirt_sign.repeat(brand)}\","
+    + "\"sizes\":[{labels.join(",")}]}"
+  merchandiser().put("/products/{"x".repeat(id)}", body).status()
+}
+
+test "a product may reach every limit at once, however its JSON is written, and may pass none" {
+  with_server(() => {
+    expect put_long_product(id: 200, name: 200, brand: 200, sizes: 200, label: 40) == 204
+    expect put_long_product(id: 201, name: 1, brand: 1, sizes: 1, label: 3) == 404
+    expect put_long_product(id: 1, name: 201, brand: 1, sizes: 1, label: 3) == 400
+    expect put_long_product(id: 1, name: 1, brand: 201, sizes: 1, label: 3) == 400
+    expect put_long_product(id: 1, name: 1, brand: 1, sizes: 201, label: 3) == 400
+    expect put_long_product(id: 1, name: 1, brand: 1, sizes: 1, label: 41) == 400
+  })
+}

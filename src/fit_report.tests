@@ -97,6 +97,18 @@ test "the worst products come first, a page at a time" {
   })
 }
 
+test "a page has up to 100 products" {
+  set_time_limit(5m)
+  with_server(() => {
+    for n in 0..101 { sell("p{n.zero_pad(3)}", small: 5) }
+    first = merchandiser().get(path)
+    expect first.int_at("items.size") == 100
+    rest = merchandiser().get("{path}?after={first.text_at("next")}")
+    expect rest.int_at("items.size") == 1 and rest.text_at("items.0.product_id") == "p000"
+    expect merchandiser().get("{path}?limit=101").status() == 400
+  })
+}
+
 // ## A plain model, which shares no code with the server
 
 data Line {

@@ -45,6 +45,16 @@ test "only the storefront asks, about a listed product and any shopper" {
   })
 }
 
+test "a shopper's id is compared exactly, whatever is in it" {
+  with_peers(() => {
+    odd = "Ann & Bo/+%'é"
+    _ = buy("odd-shirt", odd, "shirt", "M")
+    expect ask_size(odd.percent_encode(), "coat").text_at("size") == "L"
+    for other in ["Ann", "ann%20", "an_"] { expect ask_size(other, "coat").int_at("voters") == 0 }
+    for bad in ["", "ann%00", "a".repeat(201)] { expect ask_size(bad, "coat").status() == 400 }
+  })
+}
+
 // These are the three places where a purchase can count.
 const places: List<(Text, Text, Text)> = [
   ("ann", "shirt", "M"),

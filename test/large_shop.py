@@ -16,11 +16,11 @@ PRODUCTS = 2_000
 ROLES = ["merchandiser", "order_system", "storefront"]
 
 
-def call(role, method, path, body=None):
+def call(role, method, path, body=None, escaped=False):
     request = urllib.request.Request(
         os.environ["URL"] + path,
         method=method,
-        data=None if body is None else json.dumps(body, ensure_ascii=False).encode(),
+        data=None if body is None else json.dumps(body, ensure_ascii=escaped).encode(),
         headers={"authorization": f"Bearer [REDACTED]{role}", "content-type": "application/json"},
     )
     with urllib.request.urlopen(request, timeout=60) as reply:
@@ -60,7 +60,7 @@ def largest_requests():
     product = {"name": "👕" * 200, "brand": "🧥" * 200, "sizes": sizes}
     shirt, coat = "s" * 200, "c" * 200
     for product_id in shirt, coat:
-        call("merchandiser", "PUT", f"/products/{product_id}", product)
+        call("merchandiser", "PUT", f"/products/{product_id}", product, escaped=product_id == coat)
     assert call("storefront", "GET", f"/products/{coat}") == product
 
     for shopper in "abc":

@@ -89,7 +89,7 @@ fn Shop.send(self, id: Int, sale: Sale) -> Int {
 fn Shop.with_new_terms(edit self, sale: Sale) -> Sale {
   Sale {
     ..sale,
-    days_ago: @pick([12, 29, 31, 60, 60, 400, 400]),
+    days_ago: @pick([12, 29, 31, 60, 60, 400, 4_000]),
     window_days: @pick([0, 14, 30, 30, 30, 90]),
     is_gift: @rng.below(8) == 0,
   }

@@ -7,6 +7,8 @@
 2. **Does a gift that came back as too small rule that size out?** "Gifts never count" says no, and
    "never suggests a size this shopper returned as too small" says yes. To honor both, such a gift
    never steers the answer to another size, but if its size would have won, no size is given.
+   So rules 1 and 3 below meet here: that gift withholds its own size, and a smaller one can still
+   be offered.
 3. **Who is comparable?** Someone who kept the same size as the shopper in more of their other
    garments in common than they kept a different size. One garment in common can be enough.
 4. **When does a product run small?** When at least five of its buyers, and a fifth of them all,
@@ -14,6 +16,9 @@
 5. **Are sizes always in one order?** The service assumes so, and takes "too short" as too small and
    "too long" as too large. That is rough for waist-and-leg sizes, where one return can rule out
    sizes that would have fitted.
+6. **Is a count of one private enough?** The votes are sent even when there are too few for a size.
+   No reply names a voter, but the storefront can work one out by asking about several shoppers, and
+   `ruled_out` tells it of the shopper's own return. The service trusts the storefront with that.
 
 ## Rules that must always hold
 
@@ -34,7 +39,8 @@
   purchase gets 404. Nothing is stored, so the order system has to send it again later.
 - A return counts at once, even if it's reported after the window. Its reason can be corrected, but
   it can't be taken back.
-- A size that the shopper returned for its fit stays ruled out, even if they later keep one.
+- A size that the shopper returned for its fit stays ruled out, even if they later keep one, unless
+  the return's reason is corrected. Which sizes are smaller or larger goes by today's chart.
 - A shopper never votes on their own size, even if they've kept this product before.
 - If a voter's latest purchases were made at the same moment, the vote is for the larger size. If
   that size came back both ways, it's a vote for too small.

@@ -64,25 +64,49 @@ arrived as `canceled`, or it will count as kept.
 6. Of the supported sizes that are left, the one that most voters kept wins.
 
 Otherwise `size` is null, and `why_not` is `too_few_votes` if no size has three keepers, `ruled_out`
-if the shopper's own returns stand in the way, or `no_agreement` if the votes tie or conflict.
-NOTES.md has the open questions and the smaller rules.
+if the shopper's own returns leave no supported size or the winner came back too small as their gift,
+or `no_agreement` if the votes tie or conflict. NOTES.md has the open questions and the smaller
+rules.
 
 ## What's proved, and what's tested
 
-**Proved** (src/sizing.stet), for any counts of votes and any returns that the database finds:
+**Proved of the choice** (src/sizing.stet), for any counts of votes and any returns. The claims state
+steps 4 to 6 in their own terms, and share no helper or threshold with the code.
 - The size is never one that the shopper returned for its fit, nor a gift's that they returned as too
-  small. It's larger than any that they bought for themselves and returned as too small.
-- At least three voters kept it, and more voters kept it than sent it back.
+  small. Of those that they bought for themselves, it's larger than any that they returned as too
+  small, and smaller than any that they returned as too large.
+- At least three voters kept it. Fewer spoke against it, counting everyone who found it or a larger
+  size too small, and everyone who found it or a smaller size too large.
 - If one supported size that isn't ruled out has more keepers than the others, that's the answer, and
-  otherwise there's none. A gift can withhold that size, but can't lead to another. What counts as
-  supported or ruled out, beyond the two points above, is only tested.
+  otherwise there's none. A gift can withhold that size, but can't lead to another.
+- `why_not` is as described above, the votes are passed on unchanged, and `voters` is their total.
 
-**Only tested**, on a real Postgres: finding the shopper's returns and the comparable shoppers, the
-return window, leaving out gifts, and one vote each. Those are SQL, and are checked by examples and
-against a plain model on random histories. The reason in `why_not`, the report, the roles, retries
-and simultaneous writes are tested by examples. Each statement is checked against the schema.
+**Proved of the routes:**
+- The recommendation's handler returns that choice, made from the votes that it counted for this
+  shopper and product. It fails if it can't read the returns, and never returns a size that it found
+  among them as too small. That it hands every return on to the choice is only tested.
+- Each of the three role checks lets in its own role and no other. Which role a token has, and which
+  check a route asks for, are only tested.
+- The compiler checks that only the three PUT handlers write to the database, apart from migrations.
 
-**Checked at run time**, by the database: a purchase is stored once, and its size stays in the chart.
+**The proofs stop at the SQL.** They know nothing of what a statement finds or stores, nor of the
+JSON that's sent, and they don't rule out a panic. Each statement is checked against the schema.
+
+**Only tested**, on a real Postgres:
+- Finding the shopper's returns and the comparable shoppers, what each reason means, the return
+  window, leaving out gifts, one vote each, and all of the report. Besides examples, each whole
+  recommendation and the report's list are compared with plain models, on random histories that have
+  windows of several lengths, corrections, late returns and reordered charts.
+- That only counts are shown. src/privacy.tests plays a scene in two worlds, and finds that only the
+  order system can tell that a gift was kept or was too large, or what a voter's purchase had for its
+  id, dates and exact reason. Nor can a merchandiser tell who sent a product back. It doesn't compare
+  timing, or try dropping a size that only a gift was bought in, which gets 409 as for any purchase.
+- That a size stays withheld once its return as too small is acknowledged, through simulated crashes
+  and lost calls, and while its gift flag is being corrected.
+- Every route against every role, retries, simultaneous writes, and the limits on sizes and pages.
+
+**Checked at run time**, by the database: a purchase is stored once, its size stays in the chart, its
+window doesn't close before it was made, and no update takes its return back.
 
 **Speed.** Answers are computed afresh, in a time that grows with the product's buyers. With two
 million purchases on four cores, a rarely bought product took 10 to 50 ms, one with 200,000 buyers

@@ -3,56 +3,13 @@
 
 It needs PROGRAM, PORT, URL and an empty database in DATABASE_URL. SHOPPERS sets the shop's size.
 """
-import json
 import os
-import subprocess
-import time
-import urllib.request
 from concurrent.futures import ThreadPoolExecutor
-from urllib.parse import quote
+
+from harness import ask_size, buy, call, psql, server, timed
 
 SHOPPERS = int(os.environ.get("SHOPPERS", 20_000))
 PRODUCTS = 2_000
-ROLES = ["merchandiser", "order_system", "storefront"]
-
-
-def call(role, method, path, body=None, escaped=False):
-    request = urllib.request.Request(
-        os.environ["URL"] + path,
-        method=method,
-        data=None if body is None else json.dumps(body, ensure_ascii=escaped).encode(),
-        headers={"authorization": f"Bearer [REDACTED]{role}", "content-type": "application/json"},
-    )
-    with urllib.request.urlopen(request, timeout=60) as reply:
-        return json.loads(reply.read() or "null")
-
-
-def ask_size(shopper, product):
-    path = f"/products/{quote(product)}/recommendation?shopper_id={quote(shopper)}"
-    return call("storefront", "GET", path)
-
-
-def buy(purchase_id, shopper, product, size):
-    call("order_system", "PUT", f"/purchases/{quote(purchase_id)}", {
-        "shopper_id": shopper, "product_id": product, "size": size, "is_gift": False,
-        "purchased_at": "2020-01-01T00:00:00Z", "window_closes_at": "2020-01-31T00:00:00Z",
-    })
-
-
-def timed(what, work):
-    start = time.monotonic()
-    result = work()
-    print(f"{what}: {(time.monotonic() - start) * 1000:.0f} ms", flush=True)
-    return result
-
-
-def wait_until_up():
-    for _ in range(300):
-        try:
-            return urllib.request.urlopen(os.environ["URL"] + "/healthz").close()
-        except OSError:
-            time.sleep(0.1)
-    raise SystemExit("the server didn't start")
 
 
 def largest_requests():
@@ -75,8 +32,7 @@ def add_history():
     """Shopper n always takes size n % 4. Everyone has the tee and the jeans, and eight garments of
     which some are far more popular than others. Shopper 0 has one of everything. Half of p7's buyers
     found it too tight."""
-    subprocess.run(["psql", os.environ["DATABASE_URL"], "-q", "-v", "ON_ERROR_STOP=1"], check=True,
-                   text=True, stdout=subprocess.DEVNULL, input=f"""
+    psql(f"""
       select setseed(0);
       create temp table ids as
         select 'p' || n as id from generate_series(1, {PRODUCTS}) n union values ('tee'), ('jeans');
@@ -121,12 +77,6 @@ def large_shop():
     timed("the best seller again", lambda: ask_size("1", "jeans"))
 
 
-tokens = {f"{role.upper()}_TOKENS": f"{role}:[REDACTED]{role}" for role in ROLES}
-server = subprocess.Popen([os.environ["PROGRAM"]], env=os.environ | tokens)
-try:
-    wait_until_up()
+with server():
     largest_requests()
     large_shop()
-finally:
-    server.terminate()
-    server.wait()

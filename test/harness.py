@@ -1,0 +1,66 @@
+"""What the scripts share. They need PROGRAM, PORT, URL and an empty database in DATABASE_URL."""
+import json
+import os
+import subprocess
+import time
+import urllib.request
+from contextlib import contextmanager
+from urllib.parse import quote
+
+ROLES = ["merchandiser", "order_system", "storefront"]
+
+
+def call(role, method, path, body=None, escaped=False):
+    request = urllib.request.Request(
+        os.environ["URL"] + path,
+        method=method,
+        data=None if body is None else json.dumps(body, ensure_ascii=escaped).encode(),
+        headers={"authorization": f"Bearer [REDACTED]{role}", "content-type": "application/json"},
+    )
+    with urllib.request.urlopen(request, timeout=60) as reply:
+        return json.loads(reply.read() or "null")
+
+
+def ask_size(shopper, product):
+    path = f"/products/{quote(product)}/recommendation?shopper_id={quote(shopper)}"
+    return call("storefront", "GET", path)
+
+
+def buy(purchase_id, shopper, product, size):
+    call("order_system", "PUT", f"/purchases/{quote(purchase_id)}", {
+        "shopper_id": shopper, "product_id": product, "size": size, "is_gift": False,
+        "purchased_at": "2020-01-01T00:00:00Z", "window_closes_at": "2020-01-31T00:00:00Z",
+    })
+
+
+def timed(what, work):
+    start = time.monotonic()
+    result = work()
+    print(f"{what}: {(time.monotonic() - start) * 1000:.0f} ms", flush=True)
+    return result
+
+
+def wait_until_up():
+    for _ in range(300):
+        try:
+            return urllib.request.urlopen(os.environ["URL"] + "/healthz").close()
+        except OSError:
+            time.sleep(0.1)
+    raise SystemExit("the server didn't start")
+
+
+def psql(statements):
+    subprocess.run(["psql", os.environ["DATABASE_URL"], "-q", "-v", "ON_ERROR_STOP=1"], check=True,
+                   text=True, stdout=subprocess.DEVNULL, input=statements)
+
+
+@contextmanager
+def server():
+    tokens = {f"{role.upper()}_TOKENS": f"{role}:[REDACTED]{role}" for role in ROLES}
+    process = subprocess.Popen([os.environ["PROGRAM"]], env=os.environ | tokens)
+    try:
+        wait_until_up()
+        yield
+    finally:
+        process.terminate()
+        process.wait()

@@ -77,6 +77,29 @@ def large_shop():
     timed("the best seller again", lambda: ask_size("1", "jeans"))
 
 
+def huge_accounts():
+    """A firm buys its uniforms under one id, and the tills put every walk-in sale under another."""
+    before = ask_size("1", "p1800")
+    psql("""
+      insert into purchase
+      select 'firm' || n, 'firm', case n when 0 then 'tee' else 'p1800' end, '1', false,
+        '2020-01-01', '2020-01-31'
+      from generate_series(0, 30000) n;
+      insert into purchase
+      select 'till' || n, 'walk-in', 'p' || 1 + n % 1500, '2', false, '2020-01-01', '2020-01-31'
+      from generate_series(1, 250000) n;
+      vacuum analyze purchase;
+    """)
+    answer = timed("a page for a huge account", lambda: ask_size("walk-in", "jeans"))
+    assert answer["size"] == "2", answer
+    answer = timed("a product that was bought in bulk", lambda: ask_size("1", "p1800"))
+    assert answer["voters"] == before["voters"] + 1, answer
+
+
 with server():
     largest_requests()
     large_shop()
+
+# Postgres plans a statement's first few runs on a connection in another way than the rest.
+with server():
+    huge_accounts()

@@ -55,9 +55,14 @@ def psql(statements):
 
 
 @contextmanager
-def server():
+def server(**postgres_settings):
+    url = os.environ["DATABASE_URL"]
+    if postgres_settings:
+        options = " ".join(f"-c {name}={value}" for name, value in postgres_settings.items())
+        url += ("&" if "?" in url else "?") + "options=" + quote(options)
     tokens = {f"{role.upper()}_TOKENS": f"{role}:[REDACTED]{role}" for role in ROLES}
-    process = subprocess.Popen([os.environ["PROGRAM"]], env=os.environ | tokens)
+    env = os.environ | tokens | {"DATABASE_URL": url}
+    process = subprocess.Popen([os.environ["PROGRAM"]], env=env)
     try:
         wait_until_up()
         yield

@@ -82,14 +82,28 @@ fn outcomes_of(evidence: sql.Rows<Purchases>, product_id: Str) -> sql.Rows<Outco
     """
 }
 
-// The outcomes of those others who kept the shopper's size in most of the garments that both kept.
+// Each buyer's vote is one purchase of the product: the latest that they kept, or failing that, the
+// latest that they sent back for its fit. Within an order, it's the larger size.
+fn votes_on(evidence: sql.Rows<Purchases>, product_id: Str) -> sql.Rows<Outcome> {
+  """
+    with chart as materialized (
+      select label, position from {access.sizes()} where product_id = {product_id})
+    select distinct on (shopper_id) * from {outcomes_of(evidence, product_id)} outcome
+    order by shopper_id, fit = 'kept' desc, purchased_at desc,
+      (select position from chart where label = outcome.size) desc, fit desc
+    """
+}
+
+// The votes of those others who kept the shopper's size in most of the garments that both kept.
 // The product that's being sized isn't one of those, since its buyers would then be chosen by the
 // very size that they're asked about.
 //
-// This looks up each buyer's own history, so the work grows with this product's buyers alone. As a
-// join, it went through everyone who shares a garment with the shopper, and timed out in a large
-// shop. The `exists` spares all of that for a shopper with no history.
-fn comparable_outcomes(
+// This reads the shopper's history once, and each buyer's once, whatever Postgres guesses of their
+// lengths. As a join, it would go through everyone who shares a garment with the shopper.
+// - `vote` is materialized, or a buyer's history would be read for each copy that they bought.
+// - `wardrobe` is one JSON object, from product to sizes. Postgres would search a large
+//   `in (select …)` row by row. It's null for a shopper with no history, which spares the rest.
+fn comparable_votes(
   evidence: sql.Rows<Purchases>,
   shopper_id: Str,
   product_id: Str,
@@ -97,17 +111,20 @@ fn comparable_outcomes(
   kept = kept_among(evidence)
   mine = kept.where("shopper_id = {shopper_id} and product_id <> {product_id}")
   """
-    select * from {outcomes_of(evidence, product_id)} outcome
-    where shopper_id <> {shopper_id} and exists (select from {mine}) and (
+    with vote as materialized (select * from {votes_on(evidence, product_id)} vote),
+    shopper as materialized (
+      select jsonb_object_agg(product_id, sizes) as wardrobe
+      from (select product_id, array_agg(distinct size) as sizes from {mine} group by 1) garment)
+    select * from vote
+    where shopper_id <> {shopper_id} and (select wardrobe from shopper) is not null and (
       select 2 * count(distinct product_id)
-          filter (where (product_id, size) in (select product_id, size from {mine}))
-        > count(distinct product_id) filter (where product_id in (select product_id from {mine}))
-      from {kept} theirs where theirs.shopper_id = outcome.shopper_id)
+          filter (where ((select wardrobe from shopper) -> product_id) ? size)
+        > count(distinct product_id)
+      from {kept} theirs
+      where theirs.shopper_id = vote.shopper_id and (select wardrobe from shopper) ? product_id)
     """
 }
 
-// Each comparable shopper votes with one purchase of the product: the latest that they kept, or
-// failing that, the latest that they sent back for its fit. Within an order, it's the larger size.
 fn count_votes(
   edit tx: Tx,
   evidence: sql.Rows<Purchases>,
@@ -115,18 +132,14 @@ fn count_votes(
   product_id: Str,
 ) -> List<Tally> {
   tx.all<Tally>("""
-    with chart as (select label, position from {access.sizes()} where product_id = {product_id}),
-    vote as materialized (
-      select distinct on (shopper_id) size, fit
-      from {comparable_outcomes(evidence, shopper_id, product_id)} outcome
-      order by shopper_id, fit = 'kept' desc, purchased_at desc,
-        (select position from chart where label = outcome.size) desc, fit desc
-    )
+    with vote as materialized (
+      select size, fit from {comparable_votes(evidence, shopper_id, product_id)} vote)
     select label as size,
       count(*) filter (where fit = 'kept') as kept,
       count(*) filter (where fit = 'too_small') as too_small,
       count(*) filter (where fit = 'too_large') as too_large
-    from chart left join vote on size = label
+    from {access.sizes()} left join vote on vote.size = label
+    where product_id = {product_id}
     group by label, position order by position
     """)
 }

@@ -120,6 +120,26 @@ test "a shopper has one vote, however much they bought, and none on their own si
   })
 }
 
+// Three more comparable shoppers each order the coat in all of these sizes, and send them all back.
+fn try_on_and_return(sizes: [Text], reason: Str) {
+  now = Clock.now()
+  for name in ["ed", "flo", "gus"] {
+    _ = buy("{name}-shirt", name, "shirt", "M")
+    for size in sizes {
+      _ = buy("{name}-{size}", name, "coat", size, now: now)
+      _ = send_back("{name}-{size}", reason)
+    }
+  }
+}
+
+test "voters who found both L and XL too large speak against L" {
+  with_peers(() => {
+    try_on_and_return(["L", "XL"], "too_large")
+    expect coat_for_ann() == "no_agreement"
+    expect ask_size("ann", "coat").int_at("votes.2.too_large") == 3
+  })
+}
+
 test "someone who differs from the shopper as often as they match isn't comparable" {
   with_peers(() => {
     _ = list_product("jeans")

@@ -140,6 +140,19 @@ test "voters who found both L and XL too large speak against L" {
   })
 }
 
+test "an order that all came back one way speaks against a size if any garment in it does" {
+  (reason, against_l): (Text, List<Text>) =
+    each(("too_small", ["L", "XL"]), ("too_large", ["S", "M", "L"]))
+  chart: List<Text> = ["S", "M", "L", "XL"]
+  ordered = chart.filter(_ => each(false, true))
+  with_peers(() => {
+    try_on_and_return(ordered, reason)
+    is_opposed = ordered.any(size => against_l.has(size))
+    expect coat_for_ann() == if is_opposed { "no_agreement" } else { "L" }
+    expect ask_size("ann", "coat").int_at("voters") == if ordered.is_empty() { 3 } else { 6 }
+  })
+}
+
 test "someone who differs from the shopper as often as they match isn't comparable" {
   with_peers(() => {
     _ = list_product("jeans")

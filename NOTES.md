@@ -42,8 +42,9 @@
 - A size that the shopper returned for its fit stays ruled out, even if they later keep one, unless
   the return's reason is corrected. Which sizes are smaller or larger goes by today's chart.
 - A shopper never votes on their own size, even if they've kept this product before.
-- If a voter's latest purchases were made at the same moment, the vote is for the larger size. If
-  that size came back both ways, it's a vote for too small.
+- If a voter's latest purchases were made at the same moment, the vote is for the largest size. If
+  that size came back both ways, it's a vote for too small. If it was only too large, the vote is for
+  the smallest of them that was too large.
 - A shopper whom the service has never heard of gets `too_few_votes`, and not an error.
 - The report counts each buyer of a product once, including those who can still return it, and
   leaves out gifts and canceled orders. One who returned it both as too small and as too large is

@@ -31,7 +31,10 @@ fn votes_for(chart: [Text], sales: [Sale], shopper: Int, wanted: Str) -> List<Sa
     theirs = sales.filter(s => s.shopper == other and s.product == wanted and not s.is_gift)
     outcomes = theirs.filter(s => s.is_kept() or s.was_small() or s.was_large())
     best = outcomes.max_by(s => (s.is_kept(), -s.days_ago, rank(chart, s.size), s.was_small()))
-    if best is some(vote) { votes.push(vote) }
+    vote = best else continue
+    too_large_with_it =
+      outcomes.filter(s => vote.was_large() and s.was_large() and s.days_ago == vote.days_ago)
+    votes.push(too_large_with_it.min_by(s => rank(chart, s.size)) else vote)
   }
 
   votes

@@ -83,14 +83,19 @@ fn outcomes_of(evidence: sql.Rows<Purchases>, product_id: Str) -> sql.Rows<Outco
 }
 
 // Each buyer's vote is one purchase of the product: the latest that they kept, or failing that, the
-// latest that they sent back for its fit. Within an order, it's the larger size.
+// latest that they sent back for its fit. Within an order, it's the largest size. But if that was
+// too large, it's the smallest that was, since that speaks against all of them.
 fn votes_on(evidence: sql.Rows<Purchases>, product_id: Str) -> sql.Rows<Outcome> {
   """
     with chart as materialized (
       select label, position from {access.sizes()} where product_id = {product_id})
-    select distinct on (shopper_id) * from {outcomes_of(evidence, product_id)} outcome
+    select distinct on (shopper_id) shopper_id, size, purchased_at, fit
+    from (
+      select *, (select position from chart where label = outcome.size)
+      from {outcomes_of(evidence, product_id)} outcome) outcome
     order by shopper_id, fit = 'kept' desc, purchased_at desc,
-      (select position from chart where label = outcome.size) desc, fit desc
+      max(position) over (partition by shopper_id, purchased_at, fit) desc, fit desc,
+      case fit when 'too_large' then position else -position end
     """
 }
 

@@ -153,6 +153,21 @@ test "an order that all came back one way speaks against a size if any garment i
   })
 }
 
+test "an order that came back both ways votes the way that its largest size did" {
+  (tight_size, vote) = each(("S", "votes.1.too_large"), ("L", "votes.2.too_small"))
+  with_peers(() => {
+    now = Clock.now()
+    _ = buy("ed-shirt", "ed", "shirt", "M")
+    for (size, reason) in [(tight_size, "too_tight"), ("M", "too_long"), ("L", "too_long")] {
+      _ = buy("{size}-{reason}", "ed", "coat", size, now: now)
+      _ = send_back("{size}-{reason}", reason)
+    }
+
+    reply = ask_size("ann", "coat")
+    expect reply.int_at("voters") == 4 and reply.int_at(vote) == 1
+  })
+}
+
 test "someone who differs from the shopper as often as they match isn't comparable" {
   with_peers(() => {
     _ = list_product("jeans")

@@ -1,7 +1,8 @@
 import tasks
 import server/scenarios { becomes_true, day, move_clock }
 import ./shop {
-  ask_size, buy, list_product, merchandiser, order_system, send_back, storefront, with_server,
+  ask_size, buy, delay_in_rush, list_product, merchandiser, order_system, send_back, storefront,
+  with_server,
 }
 
 with scenarios
@@ -258,5 +259,13 @@ test "whatever fails, a size isn't offered once its return as too small has been
     }
 
     expect coat_for_ann() == "ruled_out"
+  })
+}
+
+test "a rush on one product's page holds up neither a return nor another product's page" {
+  with_peers(() => {
+    rush = "/products/coat/recommendation?shopper_id=ann"
+    expect delay_in_rush(storefront(), [rush], () => send_back("bo-coat", "too_small")) < 1s
+    expect delay_in_rush(storefront(), [rush], () => ask_size("bo", "shirt")) < 1s
   })
 }

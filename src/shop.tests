@@ -1,8 +1,9 @@
 // Helpers for the tests that run the real server beside an empty database, on a simulated network
 // and clock.
 import json
+import tasks
 import server/db { Schema }
-import server/scenarios { Reply, TestClient, as_user, day }
+import server/scenarios { Reply, TestClient, as_user, day, set_peer, wait }
 import server/test_db
 import ./database
 import ./main
@@ -60,4 +61,27 @@ pub fn send_back(id: Str, reason: Str) -> Reply {
 
 pub fn ask_size(shopper: Str, product: Str) -> Reply {
   storefront().get("/products/{product}/recommendation?shopper_id={shopper}")
+}
+
+fn time_of(call: fn() -> Reply) -> Duration {
+  start = Clock.monotonic()
+  expect call().status() is 200 | 204
+  Clock.monotonic() - start
+}
+
+// How much longer a call takes while 120 requests for these paths wait on a slow database. All of
+// those have to be answered too.
+pub fn delay_in_rush(crowd: TestClient, paths: [Text], call: concurrent fn() -> Reply) -> Duration {
+  set_peer("sql", :slow(200ms))
+  alone = time_of(call)
+  (statuses, in_rush) = tasks.all(
+    () => tasks.map_index(120, n => crowd.get(paths[n % paths.size]).status()),
+    () => {
+      wait(50ms)
+      time_of(call)
+    },
+  )
+
+  expect statuses.all(status => status == 200)
+  in_rush - alone
 }

@@ -1,6 +1,6 @@
 // What has to hold across the routes.
 import server/scenarios { anonymous, becomes_true, checkpoint, served_routes, set_peer, start }
-import ./shop { ask_size, buy, client, list_product, send_back, with_server }
+import ./shop { ask_size, buy, client, delay_in_rush, list_product, send_back, with_server }
 
 with scenarios
 
@@ -44,6 +44,26 @@ test "the list of routes above leaves out only the readiness check" {
     expect Set.of(served_routes().map(((method, pattern)) => "{method} {pattern}"))
       == Set.of(listed)
     expect anonymous().get("/healthz").status() == 200
+  })
+}
+
+// These find one thing by its key. Any other read can be slow in a large shop.
+const lookups: List<Text> = ["/products/:id", "/purchases/:id"]
+
+test "no rush of slow reads holds up a write, whether it's for one product or many" {
+  slow_reads = routes.filter(((method, pattern, _)) => method == "GET" and not lookups.has(pattern))
+  (_, route, allowed) = slow_reads[each(0..slow_reads.size)]
+  ids = List.filled_by(each(1, 20), n => "p{n}")
+  with_server(() => {
+    for id in ids { _ = list_product(id) }
+    (crowd, paths) =
+      (client(allowed[0]), ids.map(id => route.replace(":id", id) + "?shopper_id=ann"))
+    expect delay_in_rush(crowd, paths, () => list_product("coat")) < 1s
+    expect delay_in_rush(crowd, paths, () => buy("1", "ann", "coat", "M")) < 1s
+    expect delay_in_rush(crowd, paths, () => send_back("1", "too_small")) < 1s
+
+    // Other products' pages do wait their turn in a rush on many, but not in a rush on one.
+    expect delay_in_rush(crowd, paths[..1], () => ask_size("ann", "coat")) < 1s
   })
 }
 

@@ -46,6 +46,9 @@
   that size came back both ways, it's a vote for too small. If it was only too large, the vote is for
   the smallest of them that was too large.
 - A shopper whom the service has never heard of gets `too_few_votes`, and not an error.
+- Each copy of the server counts votes for four pages of one product at once, or runs four reports,
+  and twelve of those in all. (That's a quarter of `SQL_POOL`, and all but four.) The rest wait, and
+  get 503 with the code `busy` after 25 s.
 - The report counts each buyer of a product once, including those who can still return it, and
   leaves out gifts and canceled orders. One who returned it both as too small and as too large is
   in neither count. Its percentage is rounded down, and a page has up to 100 products.

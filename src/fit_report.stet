@@ -7,6 +7,7 @@ import server/owned
 import server/verbs { Verbs }
 import ./access { Merchandiser, Purchases }
 import ./returns { Misfit, Reason }
+import ./turns
 
 pub fn add_routes(edit router: http.Router<Text>) {
   router.read("GET /reports/runs-small", list_running_small)
@@ -57,5 +58,7 @@ fn list_running_small(caller: Merchandiser, paging: owned.Wanted<100>) -> Page<F
       and too_small >= 2 * too_large
     """)
 
-  db.page<Fit>(running_small, "percent_too_small desc, product_id desc", paging.page())
+  turns.run("the report", () => {
+    db.page<Fit>(running_small, "percent_too_small desc, product_id desc", paging.page())
+  })
 }

@@ -6,12 +6,14 @@ import system
 import server/config
 import server/db { Db }
 import server/http
+import server/slots { SlotTable, Slots }
 import ./access
 import ./catalog
 import ./database
 import ./fit_report
 import ./orders
 import ./recommendations
+import ./turns
 
 // Only these handlers write to the database, apart from the migrations.
 claim never uses Db.write except [catalog.put_product, orders.put_purchase, orders.put_return]
@@ -33,6 +35,7 @@ pub fn main() {
   host = settings.host("HOST") else "127.0.0.1"
   port = settings.port("PORT") else 8080
   tokens = access.tokens_from_env()
+  turn_limits = turns.limits_from_env()
   http_config = http.Config { max_body: 65_536 }
 
   // Check the settings first, since a migration can't be undone.
@@ -43,16 +46,19 @@ pub fn main() {
   var opened = db.open_from_settings(db.all_serializable())
   opened.migrate<database.Migrations>()
 
-  cores.each(config.core_count(port), _ => {
-    with Db = opened {
-      http.serve(
-        host,
-        port,
-        http_config,
-        request => access.sign_in(request, tokens),
-        http.json_errors,
-        add_routes,
-      )
-    }
-  })
+  // The cores share the database's connections, so they share the slots too.
+  with Slots = SlotTable.new(), settings.Given = settings.give(turn_limits) {
+    cores.each(config.core_count(port), _ => {
+      with Db = opened {
+        http.serve(
+          host,
+          port,
+          http_config,
+          request => access.sign_in(request, tokens),
+          http.json_errors,
+          add_routes,
+        )
+      }
+    })
+  }
 }

@@ -51,6 +51,7 @@ test "the list of routes above leaves out only the readiness check" {
 const lookups: List<Text> = ["/products/:id", "/purchases/:id"]
 
 test "no rush of slow reads holds up a write, whether it's for one product or many" {
+  set_time_limit(5m)
   slow_reads = routes.filter(((method, pattern, _)) => method == "GET" and not lookups.has(pattern))
   (_, route, allowed) = slow_reads[each(0..slow_reads.size)]
   ids = List.filled_by(each(1, 20), n => "p{n}")
@@ -58,12 +59,12 @@ test "no rush of slow reads holds up a write, whether it's for one product or ma
     for id in ids { _ = list_product(id) }
     (crowd, paths) =
       (client(allowed[0]), ids.map(id => route.replace(":id", id) + "?shopper_id=ann"))
-    expect delay_in_rush(crowd, paths, () => list_product("coat")) < 1s
-    expect delay_in_rush(crowd, paths, () => buy("1", "ann", "coat", "M")) < 1s
-    expect delay_in_rush(crowd, paths, () => send_back("1", "too_small")) < 1s
+    expect delay_in_rush(crowd, paths, () => list_product("coat")) < 500ms
+    expect delay_in_rush(crowd, paths, () => buy("1", "ann", "coat", "M")) < 500ms
+    expect delay_in_rush(crowd, paths, () => send_back("1", "too_small")) < 500ms
 
     // Other products' pages do wait their turn in a rush on many, but not in a rush on one.
-    expect delay_in_rush(crowd, paths[..1], () => ask_size("ann", "coat")) < 1s
+    expect delay_in_rush(crowd, paths[..1], () => ask_size("ann", "coat")) < 500ms
   })
 }
 

@@ -9,9 +9,14 @@ import ./access { Purchases, Storefront }
 import ./catalog { RetailerId }
 import ./returns { Misfit, Reason }
 import ./sizing { Recommendation, Returned, Tally }
+import ./turns
 
 pub fn add_routes(edit router: http.Router<Text>) {
-  router.query("GET /products/:id/recommendation", recommend)
+  // With a limit of its own, a request that waits its turn isn't one of the 512 that may run at
+  // once.
+  router.with(http.Options { time_limit: 30s }, group => {
+    group.query("GET /products/:id/recommendation", recommend)
+  })
 }
 
 data ForShopper is http.Query { shopper_id: RetailerId }
@@ -38,7 +43,9 @@ fn recommend(caller: Storefront, edit tx: Tx, id: RetailerId, query: ForShopper)
   }
 
   evidence = access.evidence_for_sizing(caller)
-  chart = count_votes(edit tx, evidence, query.shopper_id, id)
+
+  // This has to be the first read, since `tx` holds a connection from then on.
+  chart = turns.run("product {id}", () => count_votes(edit tx, evidence, query.shopper_id, id))
   if chart.is_empty() { fail error.not_found() }  // Every product has a size.
 
   returned = misfits(edit tx, evidence.where("shopper_id = {query.shopper_id}"), id)

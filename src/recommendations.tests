@@ -1,5 +1,5 @@
 import tasks
-import server/scenarios { becomes_true, day, move_clock }
+import server/scenarios { becomes_true, day, move_clock, set_peer }
 import ./shop {
   ask_size, buy, delay_in_rush, list_product, merchandiser, order_system, send_back, storefront,
   with_server,
@@ -263,9 +263,21 @@ test "whatever fails, a size isn't offered once its return as too small has been
 }
 
 test "a rush on one product's page holds up neither a return nor another product's page" {
+  set_time_limit(5m)
   with_peers(() => {
     rush = "/products/coat/recommendation?shopper_id=ann"
-    expect delay_in_rush(storefront(), [rush], () => send_back("bo-coat", "too_small")) < 1s
-    expect delay_in_rush(storefront(), [rush], () => ask_size("bo", "shirt")) < 1s
+    expect delay_in_rush(storefront(), [rush], () => send_back("bo-coat", "too_small")) < 500ms
+    expect delay_in_rush(storefront(), [rush], () => ask_size("bo", "shirt"), count: 600) < 500ms
+  })
+}
+
+test "a page that never gets its turn is told so, and a later one is answered" {
+  with_peers(() => {
+    set_peer("sql", :slow(4s))
+    replies = tasks.map_index(40, _ => ask_size("ann", "coat"))
+    expect replies.any(reply => reply.status() == 503 and reply.contains(`"code":"busy"`))
+
+    set_peer("sql", :ok)
+    expect coat_for_ann() == "L"
   })
 }

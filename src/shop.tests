@@ -69,13 +69,21 @@ fn time_of(call: fn() -> Reply) -> Duration {
   Clock.monotonic() - start
 }
 
-// How much longer a call takes while 120 requests for these paths wait on a slow database. All of
-// those have to be answered too.
-pub fn delay_in_rush(crowd: TestClient, paths: [Text], call: concurrent fn() -> Reply) -> Duration {
-  set_peer("sql", :slow(200ms))
+// How much longer a call takes while `count` requests for these paths wait on a slow database. All
+// of those have to be answered too.
+pub fn delay_in_rush(
+  crowd: TestClient,
+  paths: [Text],
+  call: concurrent fn() -> Reply,
+  count: Int = 200,
+) -> Duration {
+  set_peer("sql", :slow(100ms))
+
+  // Open the pool's connections first, or the call would be charged for opening one.
+  _ = tasks.map_index(32, _ => order_system().get("/purchases/none"))
   alone = time_of(call)
   (statuses, in_rush) = tasks.all(
-    () => tasks.map_index(120, n => crowd.get(paths[n % paths.size]).status()),
+    () => tasks.map_index(count, n => crowd.get(paths[n % paths.size]).status()),
     () => {
       wait(50ms)
       time_of(call)

@@ -1,0 +1,26 @@
+// Reads that go through many purchases take turns, so that a rush of them can't hold all of the
+// database's connections while the order system waits.
+import error
+import settings
+import server/slots
+
+pub type Limits { per_topic: Int, total: Int }
+
+// SQL_POOL is the library's setting. Two of its connections never run a transaction, so leaving
+// four leaves two for writes.
+pub fn limits_from_env() -> Limits {
+  pool = settings.int("SQL_POOL", min: 1) else 16
+  Limits { per_topic: max(pool / 4, 1), total: max(pool - 4, 1) }
+}
+
+// A read waits among those on its own topic first, so that a best seller's queue isn't everyone's.
+pub fn run<R>(topic: Str, slow_read: fn() -> R fails error.Error) -> R {
+  limits = settings.Given<Limits>.get()
+  in_slot(topic, limits.per_topic, () => in_slot("slow reads", limits.total, slow_read))
+}
+
+// A request has 30 s in all.
+fn in_slot<R>(key: Str, count: Int, work: fn() -> R fails error.Error) -> R {
+  slots.run_when_free(key, () => count, 25s, work)
+    else fail error.unavailable("Too many slow reads are waiting.", code: "busy")
+}

@@ -1,5 +1,7 @@
 // What has to hold across the routes.
-import server/scenarios { anonymous, becomes_true, checkpoint, served_routes, set_peer, start }
+import server/scenarios {
+  anonymous, becomes_true, checkpoint, kill, served_routes, set_peer, start,
+}
 import ./shop { ask_size, buy, client, delay_in_rush, list_product, send_back, with_server }
 
 with scenarios
@@ -80,6 +82,16 @@ test "a token that's in several settings has only the first of its roles" {
     for role in ["merchandiser", "order-system"] {
       expect client(role).get("/products/coat/recommendation?shopper_id=ann").status() == 403
     }
+  })
+}
+
+test "the server won't start with a token setting that's blank, or has a blank token" {
+  (role, value) = (each("MERCHANDISER", "ORDER_SYSTEM", "STOREFRONT"), each("", "web:"))
+  with_server(() => {
+    kill()
+    since = checkpoint()
+    start(["{role}_TOKENS={value}"])
+    expect since.exit_codes() == [2] and since.was_logged("{role}_TOKENS")
   })
 }
 

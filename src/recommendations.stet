@@ -32,6 +32,20 @@ fn recommend(caller: Storefront, edit tx: Tx, id: RetailerId, query: ForShopper)
     count_votes(_, _, query.shopper_id, id) returned tallies
   }
 
+  // The choice is given a whole list of returns that was read, and they're all this product's.
+  claim before misfits(_, _, product_id) { product_id == id }
+  claim before sizing.recommend(_, own, _) { misfits(_, _, _) returned own }
+
+  // The gifts are this shopper's, and only a size that came back as too small is withheld for one.
+  claim before access.gifts_from(_, giver) { giver == query.shopper_id }
+  claim before sizing.recommend(_, _, gift_sizes) {
+    any misfits(_, _, _) returned gifts {
+      every size in gift_sizes {
+        any gift in gifts { gift.size == size and gift.misfit is :too_small }
+      }
+    }
+  }
+
   // No size is given unless the returns could be read, and it's none that came back as too small.
   claim if succeeds { misfits never failed }
   claim every misfits(_, _, _) returned found {

@@ -7,8 +7,7 @@
 2. **Does a gift that came back as too small rule that size out?** "Gifts never count" says no, and
    "never suggests a size this shopper returned as too small" says yes. To honor both, such a gift
    never steers the answer to another size, but if its size would have won, no size is given.
-   So rules 1 and 3 below meet here: that gift withholds its own size, and a smaller one can still
-   be offered.
+   So after a gift in L came back as too small, M can still be offered. Should that be withheld too?
 3. **Who is comparable?** Someone who kept the same size as the shopper in more of their other
    garments in common than they kept a different size. One garment in common can be enough.
 4. **When does a product run small?** When at least five of its buyers, and a fifth of them all,
@@ -19,16 +18,31 @@
 6. **Is a count of one private enough?** The votes are sent even when there are too few for a size.
    No reply names a voter, but the storefront can work one out by asking about several shoppers, and
    `ruled_out` tells it of the shopper's own return. The service trusts the storefront with that.
+7. **Should a voter's return wait for its window too?** It counts at once, while a keep has to wait,
+   so a burst of sales counts against the size that sells. If five kept M and three kept L, and then
+   50 buy M and five return it as too small, the answer is L until their windows close. Waiting would
+   be even-handed, but slower to warn of a bad size.
+8. **Can the order system's reports arrive out of order?** The service assumes not. If a reason is
+   corrected from `other` to `too_small`, and a late retry of `other` follows, that size is offered
+   again. The same goes for a gift flag. To tell a retry from a correction, each report would need a
+   version from the order system.
+9. **May a best seller's answer come from a sample, or be a little old?** Every vote is counted
+   afresh, so four cores give about two answers a second for a product with 200,000 buyers, and
+   further requests get 503. A sample or a cache would be far faster, but its counts wouldn't be exact.
+10. **Do the retailer's product or purchase ids have slashes?** Those get 400, even as %2F, which
+    proxies treat in different ways. The routes could accept them.
 
 ## Rules that must always hold
 
-1. I'm never offered a size of a garment that I sent back as too small, nor a smaller one.
+1. I'm never offered a size of a garment that I sent back as too small. If I bought it for myself,
+   I'm not offered a smaller one either.
 2. Nothing counts as kept while its buyer can still return it, or once they have.
-3. A gift says nothing about anyone's size.
+3. A gift says nothing about anyone's size. All it can do is withhold its own, by rule 1.
 4. Each comparable shopper has one vote, however much they bought and however often it was reported.
 5. When the evidence is thin, I get no size rather than a guess.
 6. Only the order system can change what was bought or returned, and nobody is shown another
    shopper's purchases, only counts.
+7. However busy the product pages and reports are, the order system can record purchases and returns.
 
 ## Other rules
 
@@ -52,10 +66,12 @@
 - The report counts each buyer of a product once, including those who can still return it, and
   leaves out gifts and canceled orders. One who returned it both as too small and as too large is
   in neither count. Its percentage is rounded down, and a page has up to 100 products.
-- A chart can gain sizes or be reordered. Dropping a size that was bought gets 409.
-- Ids and sizes are compared exactly, so "m" isn't "M". An id has up to 200 bytes, and no slash if
-  it goes in a path. A name or a brand has up to 200 characters, and a chart up to 200 sizes of up to
-  40 characters. Nothing limits how many products and purchases the retailer's own systems store.
+- A chart can gain sizes or be reordered. Dropping a size that was bought gets 409, even if that was
+  a gift or was canceled.
+- Ids and sizes are compared exactly, so "m" isn't "M". An id has up to 200 bytes. One that goes in
+  a path has no slash or control character, and isn't `.` or `..`. A name or a brand has up to 200
+  characters, and a chart up to 200 sizes of up to 40 characters. Nothing limits how many products
+  and purchases the retailer's own systems store.
 - All three token settings are required. A token that's in several has only the first role of
   merchandiser, order system and storefront. The storefront may ask about any shopper, so its token
   belongs on a server, and not in a browser.

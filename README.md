@@ -43,12 +43,14 @@ The reply is:
 | `GET /purchases/:id` | Order system | Shows the purchase, with any `return_reason` |
 | `GET /products/:id/recommendation?shopper_id=…` | Storefront | Gives a size and the votes |
 | `GET /reports/runs-small` | Merchandiser | Lists the products that run small with their counts, worst first. For more, pass the reply's `next` as `after` |
-| `GET /healthz` | Anyone | Says whether it's ready |
+| `GET /healthz` | Anyone | Says whether the server is taking requests. It doesn't ask the database |
 
-A PUT replies with 204, and is safe to repeat. The reasons `too_small`, `too_tight` and `too_short`
-mean too small, and `too_large`, `too_loose` and `too_long` mean too large. `damaged`,
-`changed_mind`, `other` and `canceled` say nothing about the size. Report an order that never
-arrived as `canceled`, or it will count as kept.
+A PUT replies with 204, and is safe to repeat until you've sent a correction. The last to arrive
+wins, so send each purchase's reports in order.
+
+The reasons `too_small`, `too_tight` and `too_short` mean too small, and `too_large`, `too_loose` and
+`too_long` mean too large. `damaged`, `changed_mind`, `other` and `canceled` say nothing about the
+size. Report an order that never arrived as `canceled`, or it will count as kept.
 
 ## How a size is chosen
 
@@ -75,16 +77,18 @@ steps 4 to 6 in their own terms, and share no helper or threshold with the code.
 - The size is never one that the shopper returned for its fit, nor a gift's that they returned as too
   small. Of those that they bought for themselves, it's larger than any that they returned as too
   small, and smaller than any that they returned as too large.
-- At least three voters kept it. Fewer spoke against it, counting everyone who found it or a larger
-  size too small, and everyone who found it or a smaller size too large.
+- At least three voters kept it. Fewer spoke against it, counting every vote that it or a larger size
+  was too small, or that it or a smaller size was too large. Which of a voter's purchases is their
+  vote is only tested.
 - If one supported size that isn't ruled out has more keepers than the others, that's the answer, and
   otherwise there's none. A gift can withhold that size, but can't lead to another.
 - `why_not` is as described above, the votes are passed on unchanged, and `voters` is their total.
 
 **Proved of the routes:**
 - The recommendation's handler returns that choice, made from the votes that it counted for this
-  shopper and product. It fails if it can't read the returns, and never returns a size that it found
-  among them as too small. That it hands every return on to the choice is only tested.
+  shopper and product, and from a whole list of this product's returns that it read. It fails if it
+  can't read the returns, and never returns a size that it found among them as too small. That the
+  list is the shopper's own, and that their gifts are read too, are only tested.
 - Each of the three role checks lets in its own role and no other. Which role a token has, and which
   check a route asks for, are only tested.
 - The compiler checks that only the three PUT handlers write to the database, apart from migrations.
@@ -104,10 +108,13 @@ JSON that's sent, and they don't rule out a panic. Each statement is checked aga
 - That a size stays withheld once its return as too small is acknowledged, through simulated crashes
   and lost calls, and while its gift flag is being corrected.
 - Every route against every role, retries, simultaneous writes, and the limits on sizes and pages.
+- That a rush of pages or reports doesn't hold up the writes, nor a rush on one product the others'
+  pages, and that reads stay quick when a few accounts have most of the purchases.
 
 **Checked at run time**, by the database: a purchase is stored once, its size stays in the chart, its
 window doesn't close before it was made, and no update takes its return back.
 
-**Speed.** Answers are computed afresh, in a time that grows with the product's buyers. With two
-million purchases on four cores, a rarely bought product took 10 to 50 ms, one with 200,000 buyers
-2.5 s, and the report 0.9 s (test/large_shop.py, with `SHOPPERS=200000`).
+**Speed.** Answers are computed afresh, in a time that grows with the histories of the shopper and of
+the product's buyers. With two million purchases on four cores, a rarely bought product took 10 to
+20 ms, one with 200,000 buyers 1.7 to 3.5 s, and the report 1.1 s (test/large_shop.py, with
+`SHOPPERS=200000`).

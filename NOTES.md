@@ -2,35 +2,10 @@
 
 ## Open questions about the spec
 
-1. **How thin is too thin?** The spec gives no number. A size needs three comparable shoppers who
-   kept it, more of them than sent it back for its fit, and a clear lead. A tie gives no size.
-2. **Does a gift that came back as too small rule that size out?** "Gifts never count" says no, and
-   "never suggests a size this shopper returned as too small" says yes. To honor both, such a gift
-   never steers the answer to another size, but if its size would have won, no size is given.
-   So after a gift in L came back as too small, M can still be offered. Should that be withheld too?
-3. **Who is comparable?** Someone who kept the same size as the shopper in more of their other
-   garments in common than they kept a different size. One garment in common can be enough.
-4. **When does a product run small?** When at least five of its buyers, and a fifth of them all,
-   found it too small, and they are at least twice as many as found it too large.
-5. **Are sizes always in one order?** The service assumes so, and takes "too short" as too small and
-   "too long" as too large. That is rough for waist-and-leg sizes, where one return can rule out
-   sizes that would have fitted.
-6. **Is a count of one private enough?** The votes are sent even when there are too few for a size.
-   No reply names a voter, but the storefront can work one out by asking about several shoppers, and
-   `ruled_out` tells it of the shopper's own return. The service trusts the storefront with that.
-7. **Should a voter's return wait for its window too?** It counts at once, while a keep has to wait,
-   so a burst of sales counts against the size that sells. If five kept M and three kept L, and then
-   50 buy M and five return it as too small, the answer is L until their windows close. Waiting would
-   be even-handed, but slower to warn of a bad size.
-8. **Can the order system's reports arrive out of order?** The service assumes not. If a reason is
+1. **Can the order system's reports arrive out of order?** The service assumes not. If a reason is
    corrected from `other` to `too_small`, and a late retry of `other` follows, that size is offered
    again. The same goes for a gift flag. To tell a retry from a correction, each report would need a
    version from the order system.
-9. **May a best seller's answer come from a sample, or be a little old?** Every vote is counted
-   afresh, so four cores give about two answers a second for a product with 200,000 buyers, and
-   further requests get 503. A sample or a cache would be far faster, but its counts wouldn't be exact.
-10. **Do the retailer's product or purchase ids have slashes?** Those get 400, even as %2F, which
-    proxies treat in different ways. The routes could accept them.
 
 ## Rules that must always hold
 
@@ -55,14 +30,22 @@
   it can't be taken back.
 - A size that the shopper returned for its fit stays ruled out, even if they later keep one, unless
   the return's reason is corrected. Which sizes are smaller or larger goes by today's chart.
+- A gift that came back as too small withholds only its own size, and never steers the answer to
+  another. So after a gift in L came back as too small, M can still be offered.
+- One garment in common can be enough to make another shopper comparable.
 - A shopper never votes on their own size, even if they've kept this product before.
 - If a voter's latest purchases were made at the same moment, the vote is for the largest size. If
   that size came back both ways, it's a vote for too small. If it was only too large, the vote is for
   the smallest of them that was too large.
 - A shopper whom the service has never heard of gets `too_few_votes`, and not an error.
+- The storefront is trusted with small counts. It gets the votes even when there are too few for a
+  size, though it could work out a voter by asking about several shoppers, and `ruled_out` tells it
+  of the shopper's own return.
 - Each copy of the server counts votes for four pages of one product at once, or runs four reports,
   and twelve of those in all. (That's a quarter of `SQL_POOL`, and all but four.) The rest wait, and
   get 503 with the code `busy` after 25 s.
+- A product runs small when at least five of its buyers, and a fifth of them all, found it too small,
+  and they are at least twice as many as found it too large.
 - The report counts each buyer of a product once, including those who can still return it, and
   leaves out gifts and canceled orders. One who returned it both as too small and as too large is
   in neither count. Its percentage is rounded down, and a page has up to 100 products.

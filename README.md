@@ -67,8 +67,19 @@ size. Report an order that never arrived as `canceled`, or it will count as kept
 
 Otherwise `size` is null, and `why_not` is `too_few_votes` if no size has three keepers, `ruled_out`
 if the shopper's own returns leave no supported size or the winner came back too small as their gift,
-or `no_agreement` if the votes tie or conflict. NOTES.md has the open questions and the smaller
-rules.
+or `no_agreement` if the votes tie or conflict. NOTES.md has the smaller rules.
+
+A voter's return counts at once, as an early warning, while a keep waits for its window. So a burst of
+sales can change or withhold an answer for a while. If five kept M and three kept L, and then 50 buy M
+and five return it as too small, the answer is L until their windows close.
+
+## Limits
+
+- A product has one ordered chart, on which too short is too small and too long is too large. That is
+  rough for waist-and-leg sizes, where one return can rule out sizes that would have fitted.
+- An id in a path, which is a product's or a purchase's, has no slashes. Even %2F gets 400.
+- Counts are exact and fresh, with no sample and no old answer. So four cores give about two answers
+  a second for a product with 200,000 buyers, and a request that waits too long gets 503.
 
 ## What's proved, and what's tested
 

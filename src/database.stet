@@ -60,5 +60,9 @@ pub Migrations is db.Schema {
       "purchase",
       "old.return_reason is null or new.return_reason is not null",
     ),
+    db.step(
+      "add_versions",
+      "alter table purchase add column version bigint, add column return_version bigint",
+    ),
   ]
 }

@@ -17,15 +17,21 @@ pub fn add_routes(edit router: http.Router<Text>) {
   router.change("PUT /purchases/:id/return", put_return)
 }
 
+// The order system's number for a report. A purchase and its return are numbered separately.
+type Version = Int where 1 <= it <= 9_007_199_254_740_991
+
 // `is_gift` has no default, so that a gift can't count because the field was left out.
-data Purchase is Json, Row {
+data Purchase is Row {
   shopper_id: RetailerId,
   product_id: RetailerId,
   size: SizeLabel,
   is_gift: Bool,
   purchased_at: Moment,
   window_closes_at: Moment,
+  version: Version?,
 }
+
+Purchase is Json { writes_null = true }
 
 fn put_purchase(caller: OrderSystem, edit tx: Tx, id: RetailerId, new: Purchase) {
   if new.window_closes_at < new.purchased_at {
@@ -41,12 +47,12 @@ fn put_purchase(caller: OrderSystem, edit tx: Tx, id: RetailerId, new: Purchase)
 
   changed = tx.execute_and_count("""
     insert into {access.purchases(caller)}
-      (id, shopper_id, product_id, size, is_gift, purchased_at, window_closes_at)
+      (id, shopper_id, product_id, size, is_gift, purchased_at, window_closes_at, version)
     values ({id}, {new.shopper_id}, {new.product_id}, {new.size}, {new.is_gift},
-      {new.purchased_at}, {new.window_closes_at})
+      {new.purchased_at}, {new.window_closes_at}, {new.version})
     on conflict (id) do update
     set is_gift = excluded.is_gift, purchased_at = excluded.purchased_at,
-      window_closes_at = excluded.window_closes_at
+      window_closes_at = excluded.window_closes_at, version = excluded.version
     where purchase.shopper_id = excluded.shopper_id and purchase.product_id = excluded.product_id
       and purchase.size = excluded.size
     """)
@@ -55,19 +61,32 @@ fn put_purchase(caller: OrderSystem, edit tx: Tx, id: RetailerId, new: Purchase)
   }
 }
 
-data Return is Json { reason: Reason }
+data Return is Json { reason: Reason, version: Version? }
 
 // A return that's reported after the window has closed still counts, since the garment wasn't kept.
 fn put_return(caller: OrderSystem, edit tx: Tx, id: RetailerId, new: Return) {
-  tx.must_change(
-    "update {access.purchases(caller)} set return_reason = {new.reason} where id = {id}"
-  )
+  tx.must_change("""
+    update {access.purchases(caller)}
+    set return_reason = {new.reason}, return_version = {new.version} where id = {id}
+    """)
 }
 
-data Stored is Row { purchase: Purchase, return_reason: Reason? }
-data PurchaseView is Json { purchase: format.Flat<Purchase>, return_reason: Reason? }
+data Stored is Row { purchase: Purchase, return_reason: Reason?, return_version: Version? }
+
+// A missing version is shown as null, but a missing `return_reason` is left out.
+data PurchaseView {
+  purchase: format.Flat<Purchase>,
+  return_reason: Reason??,
+  return_version: Version?,
+}
+
+PurchaseView is Json { writes_null = true }
 
 fn show_purchase(caller: OrderSystem, id: RetailerId) -> PurchaseView {
   found = error.found(db.one<Stored>("select * from {access.purchases(caller)} where id = {id}"))
-  PurchaseView { purchase: format.Flat(found.purchase), return_reason: found.return_reason }
+  PurchaseView {
+    purchase: format.Flat(found.purchase),
+    return_reason: found.return_reason.map(reason => some(reason)),
+    return_version: found.return_version,
+  }
 }

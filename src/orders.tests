@@ -20,6 +20,11 @@ const sample: Str = """
 
 fn put_status(body: Str) -> Int { order_system().put("/purchases/1", body).status() }
 
+// How a purchase is shown if it was sent like this, and has no version or return.
+fn as_shown(body: Str) -> Text {
+  body.replace("\n", "").replace(`}`, `,"version":null,"return_version":null}`)
+}
+
 test "only the order system records and reads a purchase, which outlasts a kill" {
   with_shirt(() => {
     expect merchandiser().put("/purchases/1", sample).status() == 403
@@ -28,7 +33,7 @@ test "only the order system records and reads a purchase, which outlasts a kill"
 
     kill()
     start([])
-    expect order_system().get("/purchases/1").body == sample.replace("\n", "")
+    expect order_system().get("/purchases/1").body == as_shown(sample)
     expect merchandiser().get("/purchases/1").status() == 403
   })
 }
@@ -48,7 +53,7 @@ test "the earliest and latest dates are stored" {
   with_shirt(() => {
     body = sample.replace("2027-01-01", "0000-01-01").replace("2027-01-31", "9999-12-31")
     expect put_status(body) == 204
-    expect order_system().get("/purchases/1").body == body.replace("\n", "")
+    expect order_system().get("/purchases/1").body == as_shown(body)
   })
 }
 
@@ -63,7 +68,7 @@ test "the window and the gift flag can be corrected, but not who bought what" {
       expect put_status(sample.replace(from, to)) == 409
     }
 
-    expect order_system().get("/purchases/1").body == corrected.replace("\n", "")
+    expect order_system().get("/purchases/1").body == as_shown(corrected)
   })
 }
 
@@ -72,7 +77,7 @@ test "each date and the gift flag can be corrected by itself, and corrected back
   with_shirt(() => {
     for body in [sample, sample.replace(from, to), sample] {
       expect put_status(body) == 204
-      expect order_system().get("/purchases/1").body == body.replace("\n", "")
+      expect order_system().get("/purchases/1").body == as_shown(body)
     }
   })
 }

@@ -1,8 +1,8 @@
 import tasks
 import server/scenarios { becomes_true, day, move_clock, set_peer }
 import ./shop {
-  ask_size, buy, delay_in_rush, list_product, merchandiser, order_system, send_back, storefront,
-  with_server,
+  ask_size, buy, coat_for_ann, delay_in_rush, list_product, merchandiser, order_system, send_back,
+  storefront, with_server,
 }
 
 with scenarios
@@ -15,11 +15,6 @@ fn with_peers(scene: fn()) {
     for name in ["bo", "cy", "di"] { _ = buy("{name}-coat", name, "coat", "L") }
     scene()
   })
-}
-
-fn coat_for_ann() -> Text {
-  reply = ask_size("ann", "coat")
-  reply.text_at(if reply.json_at("size") == "null" { "why_not" } else { "size" })
 }
 
 test "a shopper gets the size that comparable shoppers kept, with the counts and no names" {

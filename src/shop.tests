@@ -8,13 +8,13 @@ import server/test_db
 import ./database
 import ./main
 
-pub fn with_server(scene: fn()) {
-  tokens: List<Text> = [
-    "MERCHANDISER_TOKENS=mia:token-for-the-merchandiser",
-    "ORDER_SYSTEM_TOKENS=orders:token-for-the-order-system",
-    "STOREFRONT_TOKENS=web:token-for-the-storefront",
-  ]
+pub const tokens: List<Text> = [
+  "MERCHANDISER_TOKENS=mia:token-for-the-merchandiser",
+  "ORDER_SYSTEM_TOKENS=orders:token-for-the-order-system",
+  "STOREFRONT_TOKENS=web:token-for-the-storefront",
+]
 
+pub fn with_server(scene: fn()) {
   test_db.run(main.main, database.Migrations.steps, settings: tokens, scene)
 }
 
@@ -61,6 +61,11 @@ pub fn send_back(id: Str, reason: Str) -> Reply {
 
 pub fn ask_size(shopper: Str, product: Str) -> Reply {
   storefront().get("/products/{product}/recommendation?shopper_id={shopper}")
+}
+
+pub fn coat_for_ann() -> Text {
+  reply = ask_size("ann", "coat")
+  reply.text_at(if reply.json_at("size") == "null" { "why_not" } else { "size" })
 }
 
 fn time_of(call: fn() -> Reply) -> Duration {

@@ -2,11 +2,11 @@
 import json { Json }
 import sql { Sql }
 import server/db { Schema }
-import server/scenarios { Reply }
+import server/scenarios { Reply, kill, start }
 import server/test_db
 import ./database
 import ./main
-import ./shop { coat_for_ann, list_product, order_system, tokens, with_server }
+import ./shop { ask_size, coat_for_ann, list_product, order_system, tokens, with_server }
 
 with scenarios
 
@@ -120,4 +120,42 @@ test "a purchase and a return from before there were versions have none, and can
         .contains(`"version":1,"return_reason":"too_small","return_version":1`)
     },
   )
+}
+
+test "a late retry of a return doesn't bring back a size that was too small" {
+  with_example(() => {
+    expect record(ann_coat) == "204"
+    expect ann_returns("other", 1) == "204"
+    expect ann_returns("too_small", 2) == "204"
+    expect ann_returns("other", 1) == "204"
+    expect coat_for_ann() == "ruled_out"
+    expect shown("ann-coat")
+      .contains(`"version":null,"return_reason":"too_small","return_version":2`)
+  })
+}
+
+test "a late retry of a purchase doesn't make a gift count, though a later correction does" {
+  with_example(() => {
+    expect record(Purchase { ..di_coat, is_gift: true, version: 7 }) == "204"
+    expect record(Purchase { ..di_coat, version: 3 }) == "204"
+    expect coat_for_ann() == "too_few_votes" and ask_size("ann", "coat").int_at("voters") == 2
+
+    expect record(Purchase { ..di_coat, version: 8 }) == "204"
+    expect coat_for_ann() == "L" and ask_size("ann", "coat").int_at("voters") == 3
+  })
+}
+
+const in_2099: Text = "2099-10-31T12:00:00.000Z"
+
+test "a late retry of a purchase doesn't close a window that was extended, even after a restart" {
+  with_example(() => {
+    extended = Purchase { ..di_coat, window_closes_at: in_2099, version: 1_799_999_999_999 }
+    expect record(extended) == "204"
+
+    kill()
+    start([])
+    expect record(Purchase { ..di_coat, version: 5 }) == "204"
+    expect coat_for_ann() == "too_few_votes"
+    expect json.decode<Purchase>(shown("di-coat").body) == extended
+  })
 }

@@ -64,5 +64,23 @@ pub Migrations is db.Schema {
       "add_versions",
       "alter table purchase add column version bigint, add column return_version bigint",
     ),
+    // What a numbered report said can only be changed under a higher number.
+    db_rules.on_update(
+      "purchase_only_advances",
+      "purchase",
+      """
+        old.version is null or new.version > old.version
+          or (new.version, new.is_gift, new.purchased_at, new.window_closes_at)
+            = (old.version, old.is_gift, old.purchased_at, old.window_closes_at)
+        """,
+    ),
+    db_rules.on_update(
+      "return_only_advances",
+      "purchase",
+      """
+        old.return_version is null or new.return_version > old.return_version
+          or (new.return_version, new.return_reason) = (old.return_version, old.return_reason)
+        """,
+    ),
   ]
 }

@@ -1,6 +1,8 @@
 // Reports that the order system has numbered, and that may arrive in any order.
 import json { Json }
+import random { Rng }
 import sql { Sql }
+import tasks
 import server/db { Schema }
 import server/scenarios { Reply, kill, start }
 import server/test_db
@@ -26,10 +28,10 @@ data Return is Json { reason: Text, version: Int? }
 const ann_coat = Purchase { shopper_id: "ann" }
 const di_coat = Purchase { shopper_id: "di" }
 
-// Returns "204", or a refusal such as "409 id_taken".
+// Returns the status, and for a conflict its code too, as in "409 id_taken".
 fn put(path: Str, body: Str) -> Text {
   reply = order_system().put("/purchases/{path}", body)
-  if reply.status() == 204 { "204" } else { "{reply.status()} {reply.text_at("code")}" }
+  if reply.status() == 409 { "409 {reply.text_at("code")}" } else { "{reply.status()}" }
 }
 
 fn record(purchase: Purchase) -> Text {
@@ -157,5 +159,131 @@ test "a late retry of a purchase doesn't close a window that was extended, even 
     expect record(Purchase { ..di_coat, version: 5 }) == "204"
     expect coat_for_ann() == "too_few_votes"
     expect json.decode<Purchase>(shown("di-coat").body) == extended
+  })
+}
+
+// ## Any order of arrival
+
+type Report = purchase(Purchase) | send_back(Return)
+
+fn Report.send(self) -> Text {
+  match self {
+    :purchase(purchase) => record(purchase)
+    :send_back(report) => ann_returns(report.reason, report.version)
+  }
+}
+
+fn pick<T: Copy>(edit rng: Rng, items: [T]) -> T { items[rng.below(items.size)] }
+
+fn draw_purchase(edit rng: Rng, version: Int?) -> Purchase {
+  Purchase {
+    ..ann_coat,
+    is_gift: pick(edit rng, [false, true]),
+    purchased_at: pick(edit rng, [ann_coat.purchased_at, "2026-09-01T12:00:00.000Z"]),
+    window_closes_at: pick(edit rng, [ann_coat.window_closes_at, in_2099]),
+    version,
+  }
+}
+
+fn draw_return(edit rng: Rng, version: Int?) -> Return {
+  Return { reason: pick(edit rng, ["too_small", "other", "canceled"]), version }
+}
+
+// Both the order system and Ann see just what these two reports say.
+fn expect_to_stand(purchase: Purchase, report: Return) {
+  reply = shown("ann-coat")
+  expect json.decode<Purchase>(reply.body) == purchase
+  expect reply.text_at("return_reason") == report.reason
+  expect reply.json_at("return_version") == json.encode(report.version)
+  expect coat_for_ann() == if report.reason == "too_small" { "ruled_out" } else { "L" }
+}
+
+// 9 and 10 sort wrongly as text, and the last two are too close for a small float.
+const some_versions: List<Int> = [1, 2, 9, 10, 1 << 32, (1 << 53) - 2, (1 << 53) - 1]
+
+// The highest comes last.
+fn draw_versions(edit rng: Rng) -> List<Int> {
+  var versions = some_versions
+  rng.shuffle(edit versions)
+  versions.first_items(2 + rng.below(3)).sorted()
+}
+
+test "the highest versions stand, whatever the order, the repeats and the overlaps" (seed: u64) {
+  set_time_limit(5m)
+  var rng = random.new(seed)
+  purchases = draw_versions(edit rng).map(version => draw_purchase(edit rng, version))
+  returns = draw_versions(edit rng).map(version => draw_return(edit rng, version))
+  reports = purchases.map(one => Report.purchase(one)) + returns.map(one => Report.send_back(one))
+  var arrivals = reports.flat_map(report => List.filled(1 + rng.below(3), report))
+  rng.shuffle(edit arrivals)
+  at_once = 1 + rng.below(4)
+
+  with_example(() => {
+    var too_early = List<Report>()
+    for batch in arrivals.chunks(at_once) {
+      is_known = shown("ann-coat").status() == 200
+      for at, answer in tasks.map(batch, report => report.send()) {
+        may_be_early = batch[at] is :send_back(_) and not is_known
+        expect answer == "204" or (may_be_early and answer == "404")
+        if answer != "204" { too_early.push(batch[at]) }
+      }
+    }
+
+    for report in too_early { expect report.send() == "204" }
+    expect_to_stand(purchases[purchases.size - 1], returns[returns.size - 1])
+  })
+}
+
+test "of first reports of a purchase that race, the highest stands" {
+  with_example(() => {
+    racers = [2, 3, 1].map(version => Purchase { ..ann_coat, is_gift: version == 3, version })
+    answers = simulate(only: [], () => tasks.map(racers, purchase => record(purchase)))
+    expect answers == ["204", "204", "204"]
+    expect json.decode<Purchase>(shown("ann-coat").body) == racers[1]
+  })
+}
+
+test "of corrections to a purchase and its return that all race, the highest of each stands" {
+  purchase = Purchase { ..ann_coat, is_gift: true, version: 3 }
+  report = Return { reason: "too_small", version: 2 }
+  racers: List<Report> = [
+    :purchase(purchase),
+    :send_back(report),
+    :purchase(Purchase { ..ann_coat, window_closes_at: in_2099, version: 2 }),
+    :send_back(Return { reason: "other", version: 1 }),
+  ]
+
+  with_example(() => {
+    _ = record(Purchase { ..ann_coat, version: 1 })
+    answers = simulate(only: [], () => tasks.map(racers, racer => racer.send()))
+    expect answers == ["204", "204", "204", "204"]
+    expect_to_stand(purchase, report)
+  })
+}
+
+test "only a higher version changes what's numbered, even by a statement that no route sends" {
+  purchase = Purchase { ..ann_coat, version: 5 }
+  changes: List<sql.Statement> = [
+    "update purchase set version = 4",
+    "update purchase set version = null",
+    "update purchase set is_gift = true",
+    "update purchase set purchased_at = '2020-01-01'",
+    "update purchase set window_closes_at = '2099-01-01'",
+    "update purchase set is_gift = true, return_version = 6",
+    "update purchase set return_version = 4",
+    "update purchase set return_version = null",
+    "update purchase set return_reason = 'other'",
+    "update purchase set return_reason = 'other', version = 6",
+  ]
+
+  with_example(() => {
+    _ = record(purchase)
+    _ = ann_returns("too_small", 4)
+    with db.Pool = db.new_pool(), db.Db = test_db.of_scene() {
+      db.transaction(tx => tx.must_change("update purchase set return_version = 5"))
+      for change in changes { expect db.transaction(tx => tx.must_change(change)) fails }
+    }
+
+    expect_to_stand(purchase, Return { reason: "too_small", version: 5 })
   })
 }

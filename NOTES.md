@@ -2,10 +2,7 @@
 
 ## Open questions about the spec
 
-1. **Can the order system's reports arrive out of order?** The service assumes not. If a reason is
-   corrected from `other` to `too_small`, and a late retry of `other` follows, that size is offered
-   again. The same goes for a gift flag. To tell a retry from a correction, each report would need a
-   version from the order system.
+None.
 
 ## Rules that must always hold
 
@@ -18,14 +15,25 @@
 6. Only the order system can change what was bought or returned, and nobody is shown another
    shopper's purchases, only counts.
 7. However busy the product pages and reports are, the order system can record purchases and returns.
+8. If each report has its own version, then once all have been accepted, a purchase and its return
+   each stand as their highest version says, whatever order they came in, however often, and even if
+   they came at the same moment.
+9. I'm never offered a size that I sent back as too small because an older, numbered report arrived
+   late.
+10. An order system that never sends a version is never refused or ignored for that. Its last report
+    to arrive wins.
 
 ## Other rules
 
-- The order system gives each purchase's return window. Sending the purchase again replaces its
-  dates and its gift flag, so the last one sent wins, and leaves its return alone. Sending it with
-  another shopper, product or size gets 409: cancel it, and use a new id.
+- The order system gives each purchase's return window. A correction to a purchase replaces its dates
+  and its gift flag, and leaves its return alone. Sending it with another shopper, product or size
+  gets 409: cancel it, and use a new id.
 - A purchase of a product or a size that isn't in the catalog gets 422, and a return of an unknown
   purchase gets 404. Nothing is stored, so the order system has to send it again later.
+- An invalid version gets 400 like any other bad field, ahead of a 404, 409 or 422. One in quotes or
+  with an exponent is invalid.
+- When a version is repeated, moments are compared to the microsecond, in whatever time zone they're
+  written.
 - A return counts at once, even if it's reported after the window. Its reason can be corrected, but
   it can't be taken back.
 - A size that the shopper returned for its fit stays ruled out, even if they later keep one, unless

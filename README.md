@@ -40,17 +40,43 @@ The reply is:
 | `GET /products/:id` | Any of the three | Shows those |
 | `PUT /purchases/:id` | Order system | Records the purchase of one garment, as above |
 | `PUT /purchases/:id/return` | Order system | Records its return, as in `{"reason": "too_tight"}` |
-| `GET /purchases/:id` | Order system | Shows the purchase, with any `return_reason` |
+| `GET /purchases/:id` | Order system | Shows the purchase, with any `return_reason`. Its `version` and `return_version` are null where there's none |
 | `GET /products/:id/recommendation?shopper_id=…` | Storefront | Gives a size and the votes |
 | `GET /reports/runs-small` | Merchandiser | Lists the products that run small with their counts, worst first. For more, pass the reply's `next` as `after` |
 | `GET /healthz` | Anyone | Says whether the server is taking requests. It doesn't ask the database |
 
-A PUT replies with 204, and is safe to repeat until you've sent a correction. The last to arrive
-wins, so send each purchase's reports in order.
+A PUT replies with 204. Without versions the last to arrive wins, so a late retry can undo a
+correction. Purchases and returns can have versions, as below, but products can't.
 
 The reasons `too_small`, `too_tight` and `too_short` mean too small, and `too_large`, `too_loose` and
 `too_long` mean too large. `damaged`, `changed_mind`, `other` and `canceled` say nothing about the
 size. Report an order that never arrived as `canceled`, or it will count as kept.
+
+## Numbering reports
+
+A purchase and its return each take an optional `version`, a whole number from 1 to 9007199254740991.
+Null is the same as leaving it out, and anything else gets 400. The two are numbered separately, and
+numbers may be skipped. Here ann's reason is corrected, and then a late retry arrives. All get 204,
+and ann gets `ruled_out`:
+
+    buy ann coat L
+    put $O /purchases/ann-coat/return '{"reason": "other", "version": 1}'
+    put $O /purchases/ann-coat/return '{"reason": "too_small", "version": 2}'
+    put $O /purchases/ann-coat/return '{"reason": "other", "version": 1}'
+
+Until a version is stored, any report takes effect, so even version 1 replaces a report that had none.
+After that:
+
+| The report's version | Reply | Effect |
+|-|-|-|
+| Higher | 204 | It's stored, with its version |
+| Lower | 204 | None |
+| The same, with the same gift flag and moments, or the same reason | 204 | None |
+| The same, with anything else | 409 `version_reused` | None |
+| None | 409 `version_needed` | None |
+
+The other refusals, such as 409 `id_taken`, come first whatever the version. A refused report stores
+nothing, not even its version.
 
 ## How a size is chosen
 
@@ -118,12 +144,15 @@ JSON that's sent, and they don't rule out a panic. Each statement is checked aga
   timing, or try dropping a size that only a gift was bought in, which gets 409 as for any purchase.
 - That a size stays withheld once its return as too small is acknowledged, through simulated crashes
   and lost calls, and while its gift flag is being corrected.
+- All that's said of versions above. The highest stands when reports are shuffled, repeated and raced.
 - Every route against every role, retries, simultaneous writes, and the limits on sizes and pages.
 - That a rush of pages or reports doesn't hold up the writes, nor a rush on one product the others'
   pages, and that reads stay quick when a few accounts have most of the purchases.
 
 **Checked at run time**, by the database: a purchase is stored once, its size stays in the chart, its
-window doesn't close before it was made, and no update takes its return back.
+window doesn't close before it was made, and no update takes its return back. Once a purchase or a
+return has a version, no update lowers or removes that, or changes the gift flag, moments or reason
+without raising it.
 
 **Speed.** Answers are computed afresh, in a time that grows with the histories of the shopper and of
 the product's buyers. With two million purchases on four cores, a rarely bought product took 10 to

@@ -1,5 +1,6 @@
 // What the order system reports. Each report is a PUT under the purchase's own id, so sending one
-// twice changes nothing, and a later one corrects an earlier one.
+// twice changes nothing, and a later one corrects an earlier one. Their versions say which is
+// later, and without those it's the last to arrive.
 import error
 import format
 import json { Json }
@@ -19,6 +20,18 @@ pub fn add_routes(edit router: http.Router<Text>) {
 
 // The order system's number for a report. A purchase and its return are numbered separately.
 type Version = Int where 1 <= it <= 9_007_199_254_740_991
+
+// This is for a report that a stored version has kept out. That's no error if the report is older,
+// or repeats the stored one.
+fn insist_on_retry(sent: Version?, stored: Version?, says_the_same: Bool) {
+  if sent is none {
+    fail error.conflict("A version is stored, so each report needs one.", code: "version_needed")
+  }
+
+  if sent == stored and not says_the_same {
+    fail error.conflict("That version was used for a different report.", code: "version_reused")
+  }
+}
 
 // `is_gift` has no default, so that a gift can't count because the field was left out.
 data Purchase is Row {
@@ -55,23 +68,39 @@ fn put_purchase(caller: OrderSystem, edit tx: Tx, id: RetailerId, new: Purchase)
       window_closes_at = excluded.window_closes_at, version = excluded.version
     where purchase.shopper_id = excluded.shopper_id and purchase.product_id = excluded.product_id
       and purchase.size = excluded.size
+      and (purchase.version is null or purchase.version < excluded.version)
     """)
-  if changed == 0 {
+  if changed == 1 { return }
+
+  stored = find_stored(caller, edit tx, id).purchase
+  if (stored.shopper_id, stored.product_id, stored.size)
+      != (new.shopper_id, new.product_id, new.size) {
     fail error.conflict("That id belongs to another shopper, product or size.", code: "id_taken")
   }
+
+  insist_on_retry(new.version, stored.version, new == stored)
 }
 
 data Return is Json { reason: Reason, version: Version? }
 
 // A return that's reported after the window has closed still counts, since the garment wasn't kept.
 fn put_return(caller: OrderSystem, edit tx: Tx, id: RetailerId, new: Return) {
-  tx.must_change("""
+  changed = tx.execute_and_count("""
     update {access.purchases(caller)}
-    set return_reason = {new.reason}, return_version = {new.version} where id = {id}
+    set return_reason = {new.reason}, return_version = {new.version}
+    where id = {id} and (return_version is null or return_version < {new.version})
     """)
+  if changed == 1 { return }
+
+  stored = find_stored(caller, edit tx, id)
+  insist_on_retry(new.version, stored.return_version, stored.return_reason == new.reason)
 }
 
 data Stored is Row { purchase: Purchase, return_reason: Reason?, return_version: Version? }
+
+fn find_stored(caller: OrderSystem, edit tx: Tx, id: Str) -> Stored {
+  error.found(tx.one<Stored>("select * from {access.purchases(caller)} where id = {id}"))
+}
 
 // A missing version is shown as null, but a missing `return_reason` is left out.
 data PurchaseView {

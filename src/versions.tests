@@ -162,6 +162,73 @@ test "a late retry of a purchase doesn't close a window that was extended, even 
   })
 }
 
+test "a return's version can be repeated, but not reused or left out" {
+  with_example(() => {
+    expect record(Purchase { ..ann_coat, version: 9 }) == "204"
+    expect ann_returns("too_small", 1) == "204"
+    expect coat_for_ann() == "ruled_out"
+
+    expect ann_returns("too_small", 1) == "204"
+    expect ann_returns("too_tight", 1) == "409 version_reused"
+    expect ann_returns("other", none) == "409 version_needed"
+    expect ann_returns("too_small", none) == "409 version_needed"
+    expect shown("ann-coat").text_at("return_reason") == "too_small"
+
+    expect ann_returns("damaged", 2) == "204"
+    expect coat_for_ann() == "L"
+    expect statuses_with_version("null") == [409, 409]
+  })
+}
+
+test "a purchase's version can be repeated only with the same gift flag and moments" {
+  first = Purchase { ..di_coat, purchased_at: "2026-10-01T12:00:00.123456789Z", version: 5 }
+  with_example(() => {
+    expect record(first) == "204"
+    before = shown("di-coat").body
+
+    expect record(first) == "204"
+    expect record(Purchase { ..first, window_closes_at: "2026-10-31T14:00:00+02:00" }) == "204"
+    expect record(Purchase { ..first, version: none }) == "409 version_needed"
+    for other in [
+      Purchase { ..first, is_gift: true },
+      Purchase { ..first, purchased_at: "2026-10-01T12:00:00.123457Z" },
+      Purchase { ..first, window_closes_at: in_2099 },
+    ] {
+      expect record(other) == "409 version_reused"
+    }
+
+    expect shown("di-coat").body == before
+  })
+}
+
+test "the other refusals come first whatever the version, and store none" {
+  versions: List<Int?> = [4, 5, 9, none]
+  with_example(() => {
+    expect record(Purchase { ..di_coat, version: 5 }) == "204"
+    for version in versions {
+      expect record(Purchase { ..di_coat, size: "M", version }) == "409 id_taken"
+      expect record(Purchase { ..di_coat, size: "XL", version }) == "422"
+      expect record(Purchase { ..di_coat, purchased_at: in_2099, version }) == "400"
+    }
+
+    gift = Purchase { ..di_coat, is_gift: true, version: 6 }
+    expect record(gift) == "204"
+    expect json.decode<Purchase>(shown("di-coat").body) == gift
+  })
+}
+
+test "a return that came before its purchase can't undo a correction when it's sent again" {
+  with_example(() => {
+    expect ann_returns("other", 1) == "404"
+    expect record(ann_coat) == "204"
+    expect shown("ann-coat").json_at("return_version") == "null"
+
+    expect ann_returns("too_small", 2) == "204"
+    expect ann_returns("other", 1) == "204"
+    expect coat_for_ann() == "ruled_out"
+  })
+}
+
 // ## Any order of arrival
 
 type Report = purchase(Purchase) | send_back(Return)

@@ -137,7 +137,7 @@ JSON that's sent, and they don't rule out a panic. Each statement is checked aga
 - Finding the shopper's returns and the comparable shoppers, what each reason means, the return
   window, leaving out gifts, one vote each, and all of the report. Besides examples, each whole
   recommendation and the report's list are compared with plain models, on random histories that have
-  windows of several lengths, corrections, late returns and reordered charts.
+  windows of several lengths, corrections with and without versions, late returns and reordered charts.
 - That only counts are shown. src/privacy.tests plays a scene in two worlds, and finds that only the
   order system can tell that a gift was kept or was too large, or what a voter's purchase had for its
   id, dates and exact reason. Nor can a merchandiser tell who sent a product back. It doesn't compare

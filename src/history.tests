@@ -23,6 +23,8 @@ pub data Sale {
   window_days: Int,
   is_gift: Bool,
   reason: Text?,
+  version: Int? = none,
+  return_version: Int? = none,
 }
 
 // The clock is a little past the whole day, so a window that closes today has closed.
@@ -40,20 +42,27 @@ pub type Shop {
   reasons: List<Text>,
   today: Moment,
   rng: Rng,
+  version_rng: Rng,  // It's separate, so that drawing a version doesn't change a seed's sales.
 }
 
 // Lists the products, and makes some sales. Each return's reason is drawn from `reasons`.
 pub fn Shop.open(seed: u64, reasons: List<Text> = every_reason) -> Shop {
-  var shop = Shop { reasons, today: Clock.now(), rng: random.new(seed) }
+  var shop = Shop {
+    reasons,
+    today: Clock.now(),
+    rng: random.new(seed),
+    version_rng: random.new(~seed),
+  }
+
   move_clock(1s)
   for product in products { shop.set_chart(product, labels) }
   for _ in 0..140 { shop.sell() }
   shop
 }
 
-// Corrections, late returns, new sales and new charts arrive, and some windows close.
+// Corrections, late retries, late returns, new sales and new charts arrive, and some windows close.
 pub fn Shop.carry_on(edit self) {
-  for _ in 0..60 {
+  for _ in 0..80 {
     id = @rng.below(@sales.size)
     match @rng.below(12) {
       0..=4 => @correct(id)
@@ -81,8 +90,8 @@ fn Shop.reorder(edit self, product: Text) {
 }
 
 fn Shop.send(self, id: Int, sale: Sale) -> Int {
-  Sale { shopper, product, size, days_ago, window_days, is_gift, reason: _ } = sale
-  buy("{id}", "{shopper}", product, size, days_ago, is_gift, @today, window_days).status()
+  Sale { shopper, product, size, days_ago, window_days, is_gift, version, .. } = sale
+  buy("{id}", "{shopper}", product, size, days_ago, is_gift, @today, window_days, version).status()
 }
 
 // Draws again all that a correction can change.
@@ -113,20 +122,38 @@ fn Shop.sell(edit self) {
   if @rng.below(3) == 0 { @return_for_any_reason(id) }
 }
 
+// Half of the sales are never numbered. The others' versions often go back, repeat or go missing.
+fn Shop.draw_version(edit self, id: Int) -> Int? {
+  if id % 2 == 0 or @version_rng.below(4) == 0 { none } else { 1 + @version_rng.below(4) }
+}
+
+// The status that a report should get, and whether it should take effect.
+fn fate(sent: Int?, stored: Int?, is_same: Bool) -> (Int, Bool) {
+  highest = stored else return (204, true)
+  version = sent else return (409, false)
+  if version == highest and not is_same { (409, false) } else { (204, version > highest) }
+}
+
 fn Shop.correct(edit self, id: Int) {
-  @sales[id] = @with_new_terms(@sales[id])
-  expect @send(id, @sales[id]) == 204
+  version = @draw_version(id)
+  sale = @with_new_terms(Sale { ..@sales[id], version })
+  (status, takes_effect) = fate(version, @sales[id].version, sale == @sales[id])
+  expect @send(id, sale) == status
+  if takes_effect { @sales[id] = sale }
 }
 
 fn Shop.reuse_id(edit self, id: Int) {
   other = @with_new_terms(Sale { ..@sales[id], shopper: (@sales[id].shopper + 1) % shopper_count })
-  expect @send(id, other) == 409
+  version = @draw_version(id)
+  expect @send(id, Sale { ..other, version }) == 409
 }
 
 fn Shop.return_for_any_reason(edit self, id: Int) {
-  reason = @pick(@reasons)
-  expect send_back("{id}", reason).status() == 204
-  @sales[id].reason = reason
+  (reason, version) = (@pick(@reasons), @draw_version(id))
+  sale = Sale { ..@sales[id], reason, return_version: version }
+  (status, takes_effect) = fate(version, @sales[id].return_version, sale == @sales[id])
+  expect send_back("{id}", reason, version).status() == status
+  if takes_effect { @sales[id] = sale }
 }
 
 fn Shop.pass_day(edit self) {

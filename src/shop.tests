@@ -42,6 +42,7 @@ pub fn buy(
   is_gift: Bool = false,
   now: Moment? = none,
   window_days: Int = 30,
+  version: Int? = none,
 ) -> Reply {
   purchased_at = (now else Clock.now()) - day * days_ago
   body = json.object()
@@ -52,11 +53,16 @@ pub fn buy(
     .put("purchased_at", purchased_at)
     .put("window_closes_at", purchased_at + day * window_days)
 
-  order_system().put("/purchases/{id}", body.finish())
+  report("/purchases/{id}", body, version)
 }
 
-pub fn send_back(id: Str, reason: Str) -> Reply {
-  order_system().put("/purchases/{id}/return", json.object().put("reason", reason).finish())
+pub fn send_back(id: Str, reason: Str, version: Int? = none) -> Reply {
+  report("/purchases/{id}/return", json.object().put("reason", reason), version)
+}
+
+fn report(path: Str, take body: json.Writer, version: Int?) -> Reply {
+  whole = if version is some(number) { body.put("version", number) } else { body }
+  order_system().put(path, whole.finish())
 }
 
 pub fn ask_size(shopper: Str, product: Str) -> Reply {

@@ -144,7 +144,8 @@ JSON that's sent, and they don't rule out a panic. Each statement is checked aga
   timing, or try dropping a size that only a gift was bought in, which gets 409 as for any purchase.
 - That a size stays withheld once its return as too small is acknowledged, through simulated crashes
   and lost calls, and while its gift flag is being corrected.
-- All that's said of versions above. The highest stands when reports are shuffled, repeated and raced.
+- All that's said of versions above. The highest stands when reports are shuffled, repeated and raced,
+  and a corrected reason outlasts a late retry through simulated crashes and lost calls.
 - Every route against every role, retries, simultaneous writes, and the limits on sizes and pages.
 - That a rush of pages or reports doesn't hold up the writes, nor a rush on one product the others'
   pages, and that reads stay quick when a few accounts have most of the purchases.

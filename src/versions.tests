@@ -4,11 +4,11 @@ import random { Rng }
 import sql { Sql }
 import tasks
 import server/db { Schema }
-import server/scenarios { Reply, kill, start }
+import server/scenarios { Reply, becomes_true, kill, start }
 import server/test_db
 import ./database
 import ./main
-import ./shop { ask_size, coat_for_ann, list_product, order_system, tokens, with_server }
+import ./shop { ask_size, coat_for_ann, list_product, order_system, send_back, tokens, with_server }
 
 with scenarios
 
@@ -325,6 +325,40 @@ test "of corrections to a purchase and its return that all race, the highest of 
     answers = simulate(only: [], () => tasks.map(racers, racer => racer.send()))
     expect answers == ["204", "204", "204", "204"]
     expect_to_stand(purchase, report)
+  })
+}
+
+test "of different reports that race with one version, the one that's accepted stands" {
+  purchases = [false, true].map(is_gift => Purchase { ..ann_coat, is_gift, version: 1 })
+  returns = ["other", "too_small"].map(reason => Return { reason, version: 1 })
+  with_example(() => {
+    (bought, returned) = simulate(
+      only: [],
+      () => (
+        tasks.map(purchases, purchase => record(purchase)),
+        tasks.map(returns, report => ann_returns(report.reason, report.version)),
+      ),
+    )
+
+    for answers in [bought, returned] { expect answers.sorted() == ["204", "409 version_reused"] }
+    expect_to_stand(
+      purchases[if bought[0] == "204" { 0 } else { 1 }],
+      returns[if returned[0] == "204" { 0 } else { 1 }],
+    )
+  })
+}
+
+test "whatever fails, a correction that was acknowledged outlasts a late retry" {
+  set_time_limit(5m)
+  with_example(() => {
+    _ = record(ann_coat)
+    _ = ann_returns("other", 1)
+    sent = simulate(() => send_back("ann-coat", "too_small", 2))
+    expect becomes_true(5m, () => send_back("ann-coat", "other", 1).end is :status(204))
+    if sent.end is :status(204) { expect coat_for_ann() == "ruled_out" }
+
+    expect ann_returns("too_small", 2) == "204"
+    expect_to_stand(ann_coat, Return { reason: "too_small", version: 2 })
   })
 }
 

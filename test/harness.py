@@ -26,11 +26,11 @@ def ask_size(shopper, product):
     return call("storefront", "GET", path)
 
 
-def buy(purchase_id, shopper, product, size):
+def buy(purchase_id, shopper, product, size, **changes):
     call("order_system", "PUT", f"/purchases/{quote(purchase_id)}", {
         "shopper_id": shopper, "product_id": product, "size": size, "is_gift": False,
         "purchased_at": "2020-01-01T00:00:00Z", "window_closes_at": "2020-01-31T00:00:00Z",
-    })
+    } | changes)
 
 
 def timed(what, work):

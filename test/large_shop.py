@@ -28,6 +28,25 @@ def largest_requests():
     assert (answer["size"], answer["voters"], len(answer["votes"])) == (sizes[-1], 3, 200), answer
 
 
+def racing_versions():
+    """The 500 highest versions of one purchase and of its return arrive, 32 at a time."""
+    highest, purchase_id = 2**53 - 1, "v" * 200
+    call("merchandiser", "PUT", "/products/hat", {"name": "Hat", "brand": "Acme", "sizes": ["M"]})
+
+    def report(version):
+        buy(purchase_id, "v" * 200, "hat", "M", is_gift=version == highest, version=version)
+        call("order_system", "PUT", f"/purchases/{purchase_id}/return",
+             {"reason": "too_small" if version == highest else "other", "version": version})
+
+    # They rise, so that most of the racers have something to write, and then all are retried.
+    rising = list(range(highest - 499, highest + 1))
+    with ThreadPoolExecutor(32) as pool:
+        timed("2,000 reports of one purchase", lambda: list(pool.map(report, rising + rising[::-1])))
+    shown = call("order_system", "GET", f"/purchases/{purchase_id}")
+    assert (shown["is_gift"], shown["version"]) == (True, highest), shown
+    assert (shown["return_reason"], shown["return_version"]) == ("too_small", highest), shown
+
+
 def add_history():
     """Shopper n always takes size n % 4. Everyone has the tee and the jeans, and eight garments of
     which some are far more popular than others. Shopper 0 has one of everything. Half of p7's buyers
@@ -98,6 +117,7 @@ def huge_accounts():
 
 with server():
     largest_requests()
+    racing_versions()
     large_shop()
 
 # Postgres plans a statement's first few runs on a connection in another way than the rest.

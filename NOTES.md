@@ -7,7 +7,7 @@ None.
 ## Rules that must always hold
 
 1. I'm never offered a size of a garment that I sent back as too small. If I bought it for myself,
-   I'm not offered a smaller one either.
+   I'm not offered a smaller one either. A garment is a whole cut, or a product that's in none.
 2. Nothing counts as kept while its buyer can still return it, or once they have.
 3. A gift says nothing about anyone's size. All it can do is withhold its own, by rule 1.
 4. Each comparable shopper has one vote, however much they bought and however often it was reported.
@@ -22,6 +22,10 @@ None.
    late.
 10. An order system that never sends a version is never refused or ignored for that. Its last report
     to arrive wins.
+11. I'm never offered a size that this product isn't made in, nor one that I returned as too small in
+    any product of its cut.
+12. A product is in one cut at most, and its chart always matches that cut's, even when merchandisers
+    write at the same moment.
 
 ## Other rules
 
@@ -41,7 +45,7 @@ None.
 - A gift that came back as too small withholds only its own size, and never steers the answer to
   another. So after a gift in L came back as too small, M can still be offered.
 - One garment in common can be enough to make another shopper comparable.
-- A shopper never votes on their own size, even if they've kept this product before.
+- A shopper never votes on their own size, even if they've kept this garment before.
 - If a voter's latest purchases were made at the same moment, the vote is for the largest size. If
   that size came back both ways, it's a vote for too small. If it was only too large, the vote is for
   the smallest of them that was too large.
@@ -49,7 +53,9 @@ None.
 - The storefront is trusted with small counts. It gets the votes even when there are too few for a
   size, though it could work out a voter by asking about several shoppers, and `ruled_out` tells it
   of the shopper's own return.
-- Each copy of the server counts votes for four pages of one product at once, or runs four reports,
+- A winner that the shopper returned as a too small gift gives `ruled_out`, even if this product
+  isn't made in it.
+- Each copy of the server counts votes for four pages of one garment at once, or runs four reports,
   and twelve of those in all. (That's a quarter of `SQL_POOL`, and all but four.) The rest wait, and
   get 503 with the code `busy` after 25 s.
 - A product runs small when at least five of its buyers, and a fifth of them all, found it too small,
@@ -59,6 +65,10 @@ None.
   in neither count. Its percentage is rounded down, and a page has up to 100 products.
 - A chart can gain sizes or be reordered. Dropping a size that was bought gets 409, even if that was
   a gift or was canceled.
+- The cuts' report has the same rules, with a cut in place of a product.
+- To move a product to another cut, first send its old cut without it. A cut can be emptied, but not
+  deleted. To swap two sizes that one of its products has, take that product out first.
+- A refused cut names the first product in its list that has that fault.
 - Ids and sizes are compared exactly, so "m" isn't "M". An id has up to 200 bytes. One that goes in
   a path has no slash or control character, and isn't `.` or `..`. A name or a brand has up to 200
   characters, and a chart up to 200 sizes of up to 40 characters. Nothing limits how many products

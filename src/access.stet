@@ -91,12 +91,22 @@ Products is tables.Shared { name = "product" }
 pub type Sizes {}
 Sizes is tables.Shared { name = "size" }
 
+pub type Cuts {}
+Cuts is tables.Shared { name = "cut" }
+
+pub type Members {}
+Members is tables.Shared { name = "cut_member" }
+
 // Every caller may read the catalog.
 pub fn products() -> sql.Rows<Products> { Products.rows().read_only() }
 pub fn sizes() -> sql.Rows<Sizes> { Sizes.rows().read_only() }
+pub fn cuts() -> sql.Rows<Cuts> { Cuts.rows().read_only() }
+pub fn members() -> sql.Rows<Members> { Members.rows().read_only() }
 
 pub fn products_to_edit(_: Merchandiser) -> sql.Writable<Products, sql.Everyone> { Products.rows() }
 pub fn sizes_to_edit(_: Merchandiser) -> sql.Writable<Sizes, sql.Everyone> { Sizes.rows() }
+pub fn cuts_to_edit(_: Merchandiser) -> sql.Writable<Cuts, sql.Everyone> { Cuts.rows() }
+pub fn members_to_edit(_: Merchandiser) -> sql.Writable<Members, sql.Everyone> { Members.rows() }
 
 pub type Purchases {}
 

@@ -20,10 +20,10 @@ pub fn add_routes(edit router: http.Router<Text>) {
 pub type RetailerId = Text where 1 <= it.size <= 200
 pub type SizeLabel = Text where 1 <= it.char_count() <= 40
 
-type Name = Text where 1 <= it.char_count() <= 200
+pub type Name = Text where 1 <= it.char_count() <= 200
 
 // The smallest size comes first.
-type Chart = List<SizeLabel>
+pub type Chart = List<SizeLabel>
   where 1 <= it.size <= 200 and Set.of(it).size == it.size, "must have 1 to 200 different sizes"
 
 data Product is Json, Row { name: Name, brand: Name, sizes: Chart }

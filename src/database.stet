@@ -82,5 +82,17 @@ pub Migrations is db.Schema {
           or (new.return_version, new.return_reason) = (old.return_version, old.return_reason)
         """,
     ),
+    // A cut's smallest size comes first. A member's key keeps a product to one cut.
+    db.step(
+      "create_cut",
+      """
+        create table cut (id text primary key, name text not null, sizes text[] not null);
+        create table cut_member (
+          product_id text primary key references product,
+          cut_id text not null references cut,
+          position int not null,
+          unique (cut_id, position))
+        """,
+    ),
   ]
 }

@@ -9,20 +9,28 @@ import server/http
 import server/slots { SlotTable, Slots }
 import ./access
 import ./catalog
+import ./cuts
 import ./database
 import ./fit_report
 import ./orders
 import ./recommendations
+import ./refusals
 import ./turns
 
 // Only these handlers write to the database, apart from the migrations.
-claim never uses Db.write except [catalog.put_product, orders.put_purchase, orders.put_return]
+claim never uses Db.write except [
+  catalog.put_product,
+  cuts.put_cut,
+  orders.put_purchase,
+  orders.put_return,
+]
 
 fn add_routes(edit router: http.Router<Text>) {
   // Every write is a PUT under the retailer's own id, so a repeat needs no key to be harmless.
   router.ignore_idempotency_keys()
 
   catalog.add_routes(edit router)
+  cuts.add_routes(edit router)
   orders.add_routes(edit router)
   recommendations.add_routes(edit router)
   fit_report.add_routes(edit router)
@@ -55,7 +63,7 @@ pub fn main() {
           port,
           http_config,
           request => access.sign_in(request, tokens),
-          http.json_errors,
+          refusals.reply,
           add_routes,
         )
       }

@@ -2,7 +2,9 @@
 import server/scenarios {
   anonymous, becomes_true, checkpoint, kill, served_routes, set_peer, start,
 }
-import ./shop { ask_size, buy, client, delay_in_rush, list_product, send_back, with_server }
+import ./shop {
+  ask_size, buy, client, delay_in_rush, list_cut, list_product, send_back, with_server,
+}
 
 with scenarios
 
@@ -11,6 +13,8 @@ const roles: List<Text> = ["merchandiser", "order-system", "storefront"]
 const routes: List<(Text, Text, List<Text>)> = [
   ("PUT", "/products/:id", ["merchandiser"]),
   ("GET", "/products/:id", roles),
+  ("PUT", "/cuts/:id", ["merchandiser"]),
+  ("GET", "/cuts/:id", roles),
   ("PUT", "/purchases/:id", ["order-system"]),
   ("GET", "/purchases/:id", ["order-system"]),
   ("PUT", "/purchases/:id/return", ["order-system"]),
@@ -25,6 +29,7 @@ fn status_of(caller: scenarios.TestClient, method: Str, path: Str) -> Int {
 test "each route lets in its own roles, and nobody else" {
   with_server(() => {
     _ = list_product("coat")
+    _ = list_cut("coat", [])
     _ = buy("coat", "ann", "coat", "M")
     for (method, pattern, allowed) in routes {
       path = pattern.replace(":id", "coat") + "?shopper_id=ann"
@@ -50,7 +55,7 @@ test "the list of routes above leaves out only the readiness check" {
 }
 
 // These find one thing by its key. Any other read can be slow in a large shop.
-const lookups: List<Text> = ["/products/:id", "/purchases/:id"]
+const lookups: List<Text> = ["/products/:id", "/cuts/:id", "/purchases/:id"]
 
 test "no rush of slow reads holds up a write, whether it's for one product or many" {
   set_time_limit(5m)

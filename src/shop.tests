@@ -31,6 +31,24 @@ pub fn list_product(id: Str, sizes: List<Text> = ["S", "M", "L", "XL"]) -> Reply
   merchandiser().put("/products/{id}", body)
 }
 
+pub fn list_cut(id: Str, products: List<Text>, sizes: List<Text> = ["M", "L", "XL"]) -> Reply {
+  body = json.object().put("name", id).put("sizes", sizes).put("products", products).finish()
+  merchandiser().put("/cuts/{id}", body)
+}
+
+// README.md's first example, and a cut that holds its coat and a red one that nobody has bought.
+pub fn with_pea(scene: fn()) {
+  with_server(() => {
+    _ = list_product("shirt", ["S", "M", "L"])
+    _ = list_product("coat", ["M", "L"])
+    _ = list_product("red", ["M", "L", "XL"])
+    for name in ["ann", "bo", "cy", "di"] { _ = buy("{name}-shirt", name, "shirt", "M") }
+    for name in ["bo", "cy", "di"] { _ = buy("{name}-coat", name, "coat", "L") }
+    expect list_cut("pea", ["coat", "red"]).status() == 204
+    scene()
+  })
+}
+
 // By default it was bought long enough ago that its return window has closed. Purchases that
 // share a `now` and a `days_ago` were made at the same moment, as in one order.
 pub fn buy(

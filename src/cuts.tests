@@ -1,0 +1,130 @@
+import tasks
+import server/scenarios { Reply, checkpoint }
+import ./shop { list_cut, list_product, merchandiser, order_system, storefront, with_pea }
+
+with scenarios
+
+const pea: Str = `{"name":"pea","sizes":["M","L","XL"],"products":["coat","red"]}`
+
+fn shown(id: Str) -> Reply { merchandiser().get("/cuts/{id}") }
+
+// Returns the status, and any code of ours, as in "409 chart_mismatch".
+fn outcome(reply: Reply) -> Text {
+  status = reply.status()
+  if status is 409 | 422 { "{status} {reply.text_at("code")}" } else { "{status}" }
+}
+
+test "only a merchandiser sets a cut, and every role sees it" {
+  with_pea(() => {
+    for other in [storefront(), order_system()] {
+      expect other.put("/cuts/pea", `{"name":"x","sizes":["M"],"products":[]}`).status() == 403
+      expect other.get("/cuts/pea").body == pea
+    }
+
+    expect shown("coat").status() == 404
+    expect merchandiser().get("/products/coat").body
+      == `{"name":"coat","brand":"Acme","sizes":["M","L"]}`
+  })
+}
+
+test "a cut is replaced whole, and shows its products in the order given" {
+  with_pea(() => {
+    for body in [
+      `{"name":"Pea coat","sizes":["S","M","Tall","L","XL"],"products":["red","shirt","coat"]}`,
+      `{"name":"Empty","sizes":["NULL","a,\"b\\","{ }"],"products":[]}`,
+      pea,
+      pea,
+    ] {
+      expect merchandiser().put("/cuts/pea", body).status() == 204
+      expect shown("pea").body == body
+    }
+  })
+}
+
+test "a bad field gets 400, ahead of an unknown product" {
+  with_pea(() => {
+    for body in [
+      `{"sizes":["M"],"products":["nothing"]}`,
+      `{"name":"x","products":["nothing"]}`,
+      `{"name":"x","sizes":["M"]}`,
+      `{"name":"x","sizes":["M"],"products":null}`,
+      `{"name":"","sizes":["M"],"products":["nothing"]}`,
+      `{"name":"x\u0000","sizes":["M"],"products":["nothing"]}`,
+      `{"name":"x","sizes":[],"products":["nothing"]}`,
+      `{"name":"x","sizes":["M","M"],"products":["nothing"]}`,
+      `{"name":"x","sizes":["M\u0000"],"products":["nothing"]}`,
+      `{"name":"x","sizes":["M"],"products":["nothing",""]}`,
+      `{"name":"x","sizes":["M"],"products":["nothing\u0000"]}`,
+      `{"name":"x","sizes":["M","L","XL"],"products":["coat","coat"]}`,
+    ] {
+      expect merchandiser().put("/cuts/pea", body).status() == 400
+    }
+
+    expect shown("pea").body == pea
+  })
+}
+
+test "a cut that's refused changes nothing" {
+  with_pea(() => {
+    expect outcome(list_cut("pea", ["coat", "nothing"])) == "422 not_in_catalog"
+    expect outcome(list_cut("pea", ["coat", "red"], ["M", "L"])) == "409 chart_mismatch"
+    expect outcome(list_cut("pea", ["coat", "red"], ["L", "M", "XL"])) == "409 chart_mismatch"
+    expect outcome(list_cut("second", ["red"])) == "409 in_another_cut"
+    expect shown("second").status() == 404 and shown("pea").body == pea
+  })
+}
+
+test "refusals come in order wherever the products are listed, and name the one at fault" {
+  with_pea(() => {
+    expect list_cut("second", ["shirt", "red", "nothing", "absent"]).body
+      == `{"error":"The product nothing isn't in the catalog.","code":"not_in_catalog"}`
+    expect list_cut("second", ["shirt", "red", "coat"]).text_at("error")
+      == "The product red is in the cut pea already."
+    expect list_cut("pea", ["red", "shirt"]).text_at("error").contains("the product shirt ")
+  })
+}
+
+test "a refusal names a product exactly, whatever is in its id, and doesn't log it" {
+  with_pea(() => {
+    (since, odd) = (checkpoint(), `"é" {cut} 4471`)
+    expect list_cut("pea", [odd]).text_at("error") == "The product {odd} isn't in the catalog."
+    expect not since.was_logged(`{cut} 4471`)
+  })
+}
+
+test "a product can join another cut once it has left its own" {
+  with_pea(() => {
+    expect outcome(list_cut("pea", ["coat"], ["M", "L"])) == "204"
+    expect outcome(list_cut("second", ["red"])) == "204"
+    expect outcome(list_cut("pea", ["coat", "red"])) == "409 in_another_cut"
+  })
+}
+
+test "of two cuts that claim a product at once, one gets it" {
+  with_pea(() => {
+    _ = list_cut("pea", [])
+    outcomes = simulate(only: [], () => {
+      tasks.map_index(2, n => outcome(list_cut("cut{n}", ["red"])))
+    })
+
+    expect outcomes.sorted() == ["204", "409 in_another_cut"]
+    for n, answer in outcomes {
+      expect shown("cut{n}").status() == if answer == "204" { 200 } else { 404 }
+    }
+  })
+}
+
+test "two versions of a cut that are sent at once aren't mixed" {
+  with_pea(() => {
+    bodies = [
+      `{"name":"a","sizes":["S","M","L"],"products":["shirt","coat"]}`,
+      `{"name":"b","sizes":["M","L","XL"],"products":["coat","red"]}`,
+    ]
+
+    statuses = simulate(only: [], () => {
+      tasks.map_index(2, n => merchandiser().put("/cuts/pea", bodies[n]).status())
+    })
+
+    expect statuses == [204, 204] and bodies.has(shown("pea").body)
+  })
+}

@@ -6,6 +6,7 @@ import server/db { Tx }
 import server/http { SignedIn }
 import server/verbs { Verbs }
 import ./access { Merchandiser }
+import ./cuts
 
 pub fn add_routes(edit router: http.Router<Text>) {
   // The largest product takes about 100 KB, if its JSON escapes every character.
@@ -41,6 +42,8 @@ fn put_product(caller: Merchandiser, edit tx: Tx, id: RetailerId, product: Produ
     """) catch error.Error { cause: :foreign_key(_), .. } {
     fail error.conflict("A size that has been bought can't be dropped.", code: "size_in_use")
   }
+
+  cuts.insist_on_chart(edit tx, id, product.sizes)
 
   for index, label in product.sizes {
     tx.execute("""

@@ -33,6 +33,19 @@ fn insist_on_match(product_id: Text, chart: [Text], cut_chart: [Text]) {
   )
 }
 
+// Refuses a product's new chart, if the product is in a cut that it wouldn't match.
+pub fn insist_on_chart(edit tx: Tx, product_id: Text, chart: [Text]) {
+  cut = tx.one<CutChart>("""
+    select sizes from {access.members()} join {access.cuts()} on cut.id = cut_id
+    where product_id = {product_id}
+    """)
+    else return
+
+  insist_on_match(product_id, chart, cut.sizes)
+}
+
+data CutChart is Row { sizes: List<Text> }
+
 data Candidate is Row { id: Text, is_listed: Bool, other_cut: Text?, sizes: List<Text> }
 
 // Every product is tested for one fault before any is tested for the next.

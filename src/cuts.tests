@@ -1,6 +1,6 @@
 import tasks
 import server/scenarios { Reply, checkpoint }
-import ./shop { list_cut, list_product, merchandiser, order_system, storefront, with_pea }
+import ./shop { buy, list_cut, list_product, merchandiser, order_system, storefront, with_pea }
 
 with scenarios
 
@@ -126,5 +126,46 @@ test "two versions of a cut that are sent at once aren't mixed" {
     })
 
     expect statuses == [204, 204] and bodies.has(shown("pea").body)
+  })
+}
+
+fn chart_of(product: Str) -> Text { merchandiser().get("/products/{product}").json_at("sizes") }
+
+test "a member's new chart has to match its cut's, and it stays a member" {
+  with_pea(() => {
+    expect outcome(list_product("red", ["S", "M", "L"])) == "409 chart_mismatch"
+    expect outcome(list_product("red", ["XL", "M"])) == "409 chart_mismatch"
+    expect chart_of("red") == `["M","L","XL"]`
+
+    expect outcome(list_product("red", ["M", "XL"])) == "204"
+    expect chart_of("red") == `["M","XL"]` and shown("pea").body == pea
+
+    expect outcome(list_product("coat", ["S", "M"])) == "409 size_in_use"
+    expect outcome(buy("1", "ann", "coat", "XL")) == "422 not_in_catalog"
+  })
+}
+
+test "a cut doesn't bind a product that has left it, or one that only has its id" {
+  with_pea(() => {
+    _ = list_cut("pea", ["coat"])
+    for id in ["red", "pea"] { expect outcome(list_product(id, ["XL", "S"])) == "204" }
+  })
+}
+
+test "if a product and a cut are given clashing charts at once, only one of those happens" {
+  members: List<Text> = each([], ["red"])
+  with_pea(() => {
+    _ = list_product("red", ["M", "L"])
+    _ = list_cut("pea", members)
+    outcomes = simulate(only: [], () => {
+      tasks.all(
+        () => outcome(list_product("red", ["M", "L", "XL"])),
+        () => outcome(list_cut("pea", ["red"], ["M", "L"])),
+      )
+    })
+
+    expect outcomes is ("204", "409 chart_mismatch") | ("409 chart_mismatch", "204")
+    expect chart_of("red") == if outcomes.0 == "204" { `["M","L","XL"]` } else { `["M","L"]` }
+    expect shown("pea").json_at("sizes") == chart_of("red")
   })
 }

@@ -1,12 +1,15 @@
 // The product page's route. The database finds the comparable shoppers and counts their votes, so
 // that only a row for each size is read however many there are. sizing.stet then decides.
 import error
+import format
+import json { Json }
 import sql { Row }
 import server/db { Tx }
 import server/http
 import server/verbs { Verbs }
 import ./access { Purchases, Storefront }
 import ./catalog { RetailerId }
+import ./cuts { Garment }
 import ./returns { Misfit, Reason }
 import ./sizing { Recommendation, Returned, Tally }
 import ./turns
@@ -21,24 +24,36 @@ pub fn add_routes(edit router: http.Router<Text>) {
 
 data ForShopper is http.Query { shopper_id: RetailerId }
 
-fn recommend(caller: Storefront, edit tx: Tx, id: RetailerId, query: ForShopper) -> Recommendation {
+data Answer is Json { choice: format.Flat<Recommendation>, cut_id: Text? }
+
+fn recommend(caller: Storefront, edit tx: Tx, id: RetailerId, query: ForShopper) -> Answer {
   // The reply is sizing.stet's choice, from the votes that were counted for this shopper and
   // product.
   claim if succeeds {
-    any sizing.recommend(_, _, _) returned chosen { chosen == result }
+    any sizing.recommend(_, _, _, _) returned chosen { chosen == result.choice.value }
   }
 
-  claim before sizing.recommend(tallies, _, _) {
-    count_votes(_, _, query.shopper_id, id) returned tallies
+  claim before sizing.recommend(tallies, _, _, made_in) {
+    any count_in_turn(_, _, shopper, product) returned counted {
+      shopper == query.shopper_id
+        and product == id
+        and tallies == counted.chart
+        and made_in == counted.made_in
+    }
   }
 
-  // The choice is given a whole list of returns that was read, and they're all this product's.
-  claim before misfits(_, _, product_id) { product_id == id }
-  claim before sizing.recommend(_, own, _) { misfits(_, _, _) returned own }
+  // The choice is given a whole list of returns that was read, and they're all this garment's.
+  claim before misfits(_, _, searched) {
+    any count_in_turn(_, _, _, product) returned counted {
+      product == id and searched == counted.garment
+    }
+  }
+
+  claim before sizing.recommend(_, own, _, _) { misfits(_, _, _) returned own }
 
   // The gifts are this shopper's, and only a size that came back as too small is withheld for one.
   claim before access.gifts_from(_, giver) { giver == query.shopper_id }
-  claim before sizing.recommend(_, _, gift_sizes) {
+  claim before sizing.recommend(_, _, gift_sizes, _) {
     any misfits(_, _, _) returned gifts {
       every size in gift_sizes {
         any gift in gifts { gift.size == size and gift.misfit is :too_small }
@@ -51,32 +66,62 @@ fn recommend(caller: Storefront, edit tx: Tx, id: RetailerId, query: ForShopper)
   claim every misfits(_, _, _) returned found {
     if succeeds {
       every own in found {
-        if own.misfit is :too_small { result.size != some(own.size) }
+        if own.misfit is :too_small { result.choice.value.size != some(own.size) }
       }
     }
+  }
+
+  // Nor is it one that this product isn't made in.
+  claim every count_in_turn(_, _, _, _) returned counted {
+    if succeeds and result.choice.value.size is some(size) { counted.made_in.has(size) }
   }
 
   evidence = access.evidence_for_sizing(caller)
 
   // This has to be the first read, since `tx` holds a connection from then on.
-  chart = turns.run("product {id}", () => count_votes(edit tx, evidence, query.shopper_id, id))
+  Count { garment, chart, made_in } = count_in_turn(edit tx, evidence, query.shopper_id, id)
   if chart.is_empty() { fail error.not_found() }  // Every product has a size.
 
-  returned = misfits(edit tx, evidence.where("shopper_id = {query.shopper_id}"), id)
-  small_gifts = misfits(edit tx, access.gifts_from(caller, query.shopper_id), id)
+  returned = misfits(edit tx, evidence.where("shopper_id = {query.shopper_id}"), garment)
+  small_gifts = misfits(edit tx, access.gifts_from(caller, query.shopper_id), garment)
     .filter(gift => gift.misfit is :too_small)
     .map(gift => gift.size)
 
-  sizing.recommend(chart, returned, small_gifts)
+  choice = sizing.recommend(chart, returned, small_gifts, made_in)
+  Answer { choice: format.Flat(choice), cut_id: garment.cut_id }
+}
+
+// `made_in` has the sizes in `chart` that the one product comes in.
+data Count { garment: Garment, chart: List<Tally>, made_in: List<Text> }
+
+fn count_in_turn(
+  edit tx: Tx,
+  evidence: sql.Rows<Purchases>,
+  shopper_id: Str,
+  product_id: Text,
+) -> Count {
+  claim if succeeds {
+    result.garment.product_id == product_id
+      and count_votes(_, _, shopper_id, result.garment) returned result
+  }
+
+  turns.run("product {product_id}", () => {
+    // A product that's in no cut spends its turn on one statement.
+    counted = count_votes(edit tx, evidence, shopper_id, Garment.alone(product_id))
+    if not counted.chart.is_empty() { return counted }
+
+    garment = cuts.garment_of(edit tx, product_id)
+    count_votes(edit tx, evidence, shopper_id, garment)
+  })
 }
 
 data SizeAndReason is Row { size: Text, return_reason: Reason }
 
-// The sizes of a product that were sent back for their fit, among these purchases.
-fn misfits(edit tx: Tx, purchases: sql.Rows<Purchases>, product_id: Str) -> List<Returned> {
+// The sizes of a garment that were sent back for their fit, among these purchases.
+fn misfits(edit tx: Tx, purchases: sql.Rows<Purchases>, garment: Garment) -> List<Returned> {
   rows = tx.all<SizeAndReason>("""
     select distinct size, return_reason from {purchases}
-    where product_id = {product_id} and return_reason is not null
+    where product_id in ({garment.products}) and return_reason is not null
     """)
 
   rows.filter_map(row => Returned { size: row.size, misfit: try row.return_reason.misfit })
@@ -89,31 +134,30 @@ fn kept_among(purchases: sql.Rows<Purchases>) -> sql.Rows<Purchases> {
 // `fit` is kept, too_small or too_large.
 data Outcome is Row { shopper_id: Text, size: Text, purchased_at: Moment, fit: Text }
 
-// The purchases of a product that say something about its sizes.
-fn outcomes_of(evidence: sql.Rows<Purchases>, product_id: Str) -> sql.Rows<Outcome> {
+// The purchases of a garment that say something about its sizes.
+fn outcomes_of(evidence: sql.Rows<Purchases>, garment: Garment) -> sql.Rows<Outcome> {
   (too_small, too_large) = (Misfit.too_small.reasons(), Misfit.too_large.reasons())
   """
     select shopper_id, size, purchased_at, 'kept' as fit from {kept_among(evidence)}
-    where product_id = {product_id}
+    where product_id in ({garment.products})
     union all
     select shopper_id, size, purchased_at,
       case when return_reason = any({too_small}) then 'too_small' else 'too_large' end
     from {evidence}
-    where product_id = {product_id} and return_reason = any({too_small + too_large})
+    where product_id in ({garment.products}) and return_reason = any({too_small + too_large})
     """
 }
 
-// Each buyer's vote is one purchase of the product: the latest that they kept, or failing that, the
+// Each buyer's vote is one purchase of the garment: the latest that they kept, or failing that, the
 // latest that they sent back for its fit. Within an order, it's the largest size. But if that was
 // too large, it's the smallest that was, since that speaks against all of them.
-fn votes_on(evidence: sql.Rows<Purchases>, product_id: Str) -> sql.Rows<Outcome> {
+fn votes_on(evidence: sql.Rows<Purchases>, garment: Garment) -> sql.Rows<Outcome> {
   """
-    with chart as materialized (
-      select label, position from {access.sizes()} where product_id = {product_id})
+    with chart as materialized (select label, position from {garment.sizes()} chart)
     select distinct on (shopper_id) shopper_id, size, purchased_at, fit
     from (
       select *, (select position from chart where label = outcome.size)
-      from {outcomes_of(evidence, product_id)} outcome) outcome
+      from {outcomes_of(evidence, garment)} outcome) outcome
     order by shopper_id, fit = 'kept' desc, purchased_at desc,
       max(position) over (partition by shopper_id, purchased_at, fit) desc, fit desc,
       case fit when 'too_large' then position else -position end
@@ -121,51 +165,70 @@ fn votes_on(evidence: sql.Rows<Purchases>, product_id: Str) -> sql.Rows<Outcome>
 }
 
 // The votes of those others who kept the shopper's size in most of the garments that both kept.
-// The product that's being sized isn't one of those, since its buyers would then be chosen by the
+// The garment that's being sized isn't one of those, since its buyers would then be chosen by the
 // very size that they're asked about.
 //
 // This reads the shopper's history once, and each buyer's once, whatever Postgres guesses of their
 // lengths. As a join, it would go through everyone who shares a garment with the shopper.
 // - `vote` is materialized, or a buyer's history would be read for each copy that they bought.
-// - `wardrobe` is one JSON object, from product to sizes. Postgres would search a large
+// - `wardrobe` is one JSON object, from garment to sizes. Postgres would search a large
 //   `in (select …)` row by row. It's null for a shopper with no history, which spares the rest.
+// - `aliases` is another, from each product in the shopper's cuts to the one that stands for its
+//   cut. A cut's own id wouldn't do, since a product may have the same.
 fn comparable_votes(
   evidence: sql.Rows<Purchases>,
   shopper_id: Str,
-  product_id: Str,
+  garment: Garment,
 ) -> sql.Rows<Outcome> {
-  kept = kept_among(evidence)
-  mine = kept.where("shopper_id = {shopper_id} and product_id <> {product_id}")
+  (kept, members) = (kept_among(evidence), access.members())
+  mine = kept.where("shopper_id = {shopper_id} and product_id not in ({garment.products})")
   """
-    with vote as materialized (select * from {votes_on(evidence, product_id)} vote),
+    with vote as materialized (select * from {votes_on(evidence, garment)} vote),
+    own as materialized (select distinct product_id, size from {mine}),
+    own_cut as (
+      select distinct (select cut_id from {members} where product_id = own.product_id) from own),
+    pooled as materialized (
+      select jsonb_object_agg(product_id, alias) as aliases
+      from own_cut, lateral (
+        select product_id, min(product_id) over () as alias from {members}
+        where cut_id = own_cut.cut_id) member),
     shopper as materialized (
-      select jsonb_object_agg(product_id, sizes) as wardrobe
-      from (select product_id, array_agg(distinct size) as sizes from {mine} group by 1) garment)
+      select jsonb_object_agg(garment, sizes) as wardrobe
+      from (
+        select coalesce((select aliases from pooled) ->> product_id, product_id) as garment,
+          array_agg(distinct size) as sizes
+        from own group by 1) own_garment)
     select * from vote
     where shopper_id <> {shopper_id} and (select wardrobe from shopper) is not null and (
-      select 2 * count(distinct product_id)
-          filter (where ((select wardrobe from shopper) -> product_id) ? size)
-        > count(distinct product_id)
-      from {kept} theirs
-      where theirs.shopper_id = vote.shopper_id and (select wardrobe from shopper) ? product_id)
+      select 2 * count(distinct garment)
+          filter (where ((select wardrobe from shopper) -> garment) ? size)
+        > count(distinct garment)
+      from (
+        select coalesce((select aliases from pooled) ->> product_id, product_id) as garment, size
+        from {kept} where shopper_id = vote.shopper_id) theirs
+      where (select wardrobe from shopper) ? garment)
     """
 }
+
+data CountedSize is Row { tally: Tally, is_made: Bool }
 
 fn count_votes(
   edit tx: Tx,
   evidence: sql.Rows<Purchases>,
   shopper_id: Str,
-  product_id: Str,
-) -> List<Tally> {
-  tx.all<Tally>("""
+  garment: Garment,
+) -> Count {
+  rows = tx.all<CountedSize>("""
     with vote as materialized (
-      select size, fit from {comparable_votes(evidence, shopper_id, product_id)} vote)
-    select label as size,
+      select size, fit from {comparable_votes(evidence, shopper_id, garment)} vote)
+    select label as size, is_made,
       count(*) filter (where fit = 'kept') as kept,
       count(*) filter (where fit = 'too_small') as too_small,
       count(*) filter (where fit = 'too_large') as too_large
-    from {access.sizes()} left join vote on vote.size = label
-    where product_id = {product_id}
-    group by label, position order by position
+    from {garment.sizes()} chart left join vote on vote.size = label
+    group by label, position, is_made order by position
     """)
+
+  made_in = rows.filter(row => row.is_made).map(row => row.tally.size)
+  Count { garment, chart: rows.map(row => row.tally), made_in }
 }

@@ -87,8 +87,10 @@ pub fn ask_size(shopper: Str, product: Str) -> Reply {
   storefront().get("/products/{product}/recommendation?shopper_id={shopper}")
 }
 
-pub fn coat_for_ann() -> Text {
-  reply = ask_size("ann", "coat")
+pub fn coat_for_ann() -> Text { size_or_doubt("ann", "coat") }
+
+pub fn size_or_doubt(shopper: Str, product: Str) -> Text {
+  reply = ask_size(shopper, product)
   reply.text_at(if reply.json_at("size") == "null" { "why_not" } else { "size" })
 }
 

@@ -1,5 +1,5 @@
 // Chooses a size from the votes of comparable shoppers. A `chart` has a Tally for each of the
-// product's sizes, with the smallest first.
+// garment's sizes, with the smallest first.
 import json { Json }
 import sql { Row }
 import ./returns { Misfit }
@@ -11,11 +11,11 @@ pub data Tally { size: Text, kept: Size, too_small: Size, too_large: Size }
 pub Tally is Json
 pub Tally is Row
 
-// A size of this product that the shopper bought for themselves, and sent back.
+// A size of this garment that the shopper bought for themselves, and sent back.
 pub data Returned { size: Text, misfit: Misfit }
 
 // Why there's no size to recommend.
-pub type Doubt = too_few_votes | no_agreement | ruled_out
+pub type Doubt = too_few_votes | no_agreement | ruled_out | not_made
 pub Doubt is Json
 
 pub type Choice = size_at(Size) | withheld(Doubt)
@@ -70,19 +70,28 @@ pub Recommendation is Json { writes_null = true }
 
 // `small_gifts` has the sizes that the shopper gave away and sent back as too small. A gift has no
 // say in the choice, but the shopper still isn't offered a size that they returned as too small.
-pub fn recommend(chart: [Tally], returned: [Returned], small_gifts: [Text]) -> Recommendation {
+// `made_in` has the sizes of the one product that they're looking at, and has no say either.
+pub fn recommend(
+  chart: [Tally],
+  returned: [Returned],
+  small_gifts: [Text],
+  made_in: [Text],
+) -> Recommendation {
   claim result.votes == chart
   claim result.voters
     == chart.sum(t => t.kept) + chart.sum(t => t.too_small) + chart.sum(t => t.too_large)
   claim (result.size is none) == (result.why_not is not none)
 
-  // A gift can withhold the winning size, but can't lead to another.
+  // A gift, or a gap in the product's chart, can withhold the winning size, but can't lead to
+  // another.
   claim if result.size is some(size) {
     any at in 0..chart.size { is_winner(chart, at, returned) and chart[at].size == size }
   }
 
   claim every at in 0..chart.size {
-    if is_winner(chart, at, returned) and not small_gifts.has(chart[at].size) {
+    if is_winner(chart, at, returned)
+        and not small_gifts.has(chart[at].size)
+        and made_in.has(chart[at].size) {
       result.size == some(chart[at].size)
     }
   }
@@ -107,6 +116,9 @@ pub fn recommend(chart: [Tally], returned: [Returned], small_gifts: [Text]) -> R
       }
     }
   }
+
+  // Nor one that they can't buy.
+  claim if result.size is some(size) { made_in.has(size) }
 
   // Nor one that hardly anyone kept, or that came back as often as it was kept.
   claim if result.size is some(size) {
@@ -133,8 +145,15 @@ pub fn recommend(chart: [Tally], returned: [Returned], small_gifts: [Text]) -> R
       is_winner(chart, at, returned) and small_gifts.has(chart[at].size)
     })
 
+  claim (result.why_not == some(:not_made)) == any at in 0..chart.size {
+    is_winner(chart, at, returned)
+      and not small_gifts.has(chart[at].size)
+      and not made_in.has(chart[at].size)
+  }
+
   (size, why_not): (Text?, Doubt?) = match choose(chart, returned) {
     :size_at(at) if small_gifts.has(chart[at].size) => (none, :ruled_out)
+    :size_at(at) if not made_in.has(chart[at].size) => (none, :not_made)
     :size_at(at) => (chart[at].size, none)
     :withheld(doubt) => (none, doubt)
   }

@@ -10,8 +10,13 @@ fn chart_of(
   })
 }
 
-fn answer(chart: [Tally], returned: [Returned] = [], small_gifts: [Text] = []) -> Text {
-  found = recommend(chart, returned, small_gifts)
+fn answer(
+  chart: [Tally],
+  returned: [Returned] = [],
+  small_gifts: [Text] = [],
+  made_in: [Text] = ["S", "M", "L"],
+) -> Text {
+  found = recommend(chart, returned, small_gifts, made_in)
   if found.why_not is some(doubt) { return doubt.name }
   found.size else panic("a recommendation has a size or a reason")
 }
@@ -51,7 +56,14 @@ test "a gift that was too small withholds its size, and leads to no other" {
   expect answer(chart_of([3, 9, 5]), small_gifts: ["L"]) == "M"
 }
 
+test "a winner that the product isn't made in is withheld, unless there's another reason" {
+  expect answer(chart_of([3, 9, 5]), made_in: ["S", "L"]) == "not_made"
+  expect answer(chart_of([3, 9, 5]), made_in: ["M"]) == "M"
+  expect answer(chart_of([3, 9, 9]), made_in: ["M"]) == "no_agreement"
+  expect answer(chart_of([3, 9, 5]), small_gifts: ["M"], made_in: ["S", "L"]) == "ruled_out"
+}
+
 test "every vote is counted in the reply" {
   chart = chart_of([1, 2, 0], too_small: [4, 0, 0], too_large: [0, 0, 8])
-  expect recommend(chart, [], []).voters == 15
+  expect recommend(chart, [], [], []).voters == 15
 }

@@ -97,7 +97,8 @@ fn put_cut(caller: Merchandiser, edit tx: Tx, id: RetailerId, cut: Cut) {
   }))
 }
 
-data Member is Row { product_id: Text, cut_id: Text, position: Int }
+pub data Member { product_id: Text, cut_id: Text, position: Int }
+pub Member is Row
 
 fn show_cut(_: SignedIn<Text>, id: RetailerId) -> Cut {
   error.found(db.one<Cut>("""

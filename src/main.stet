@@ -9,6 +9,7 @@ import server/http
 import server/slots { SlotTable, Slots }
 import ./access
 import ./catalog
+import ./cut_lookup { OpenQuestions, Questions }
 import ./cuts
 import ./database
 import ./fit_report
@@ -54,8 +55,10 @@ pub fn main() {
   var opened = db.open_from_settings(db.all_serializable())
   opened.migrate<database.Migrations>()
 
-  // The cores share the database's connections, so they share the slots too.
-  with Slots = SlotTable.new(), settings.Given = settings.give(turn_limits) {
+  // The cores share the database's connections, so they share the slots and the lookups too.
+  with Slots = SlotTable.new(),
+      Questions = OpenQuestions.new(),
+      settings.Given = settings.give(turn_limits) {
     cores.each(config.core_count(port), _ => {
       with Db = opened {
         http.serve(

@@ -1,6 +1,10 @@
 // Recommendations for the products of a cut.
-import server/scenarios { kill, start }
-import ./shop { ask_size, buy, list_cut, list_product, send_back, size_or_doubt, with_pea }
+import tasks
+import server/scenarios { becomes_true, kill, set_peer, start, wait }
+import ./shop {
+  ask_size, buy, delay_in_rush, list_cut, list_product, send_back, size_or_doubt, storefront,
+  with_pea,
+}
 
 with scenarios
 
@@ -117,5 +121,90 @@ test "a cut is one garment in a comparison, and not the same one as a product wi
     expect answer("ann", "coat") == ("L", 4)
     _ = list_cut("shirt", ["blue", "black"])
     expect answer("ann", "coat") == ("L", 3)
+  })
+}
+
+test "a rush that's spread over a cut's products holds up no write, and no other page" {
+  set_time_limit(5m)
+  colors = List.filled_by(each(4, 200), n => "color{n}")
+  with_pea(() => {
+    for color in colors { _ = list_product(color, ["M"]) }
+    expect list_cut("shirt", colors).status() == 204
+    rush = colors.map(color => "/products/{color}/recommendation?shopper_id=ann")
+    expect delay_in_rush(storefront(), rush, () => send_back("bo-coat", "too_small")) < 500ms
+    for product in ["shirt", "coat"] {
+      expect delay_in_rush(storefront(), rush, () => ask_size("ann", product)) < 500ms
+    }
+  })
+}
+
+test "a page with a bad id spoils no other page's lookup" {
+  with_pea(() => {
+    set_peer("sql", :slow(100ms))
+    ids = ["coat", "shirt", "a%00", "red", "%FF", "hat", "coat"]
+    expect tasks.map(ids, id => ask_size("ann", id).status()) == [200, 200, 400, 200, 400, 404, 200]
+  })
+}
+
+// In the cut, L wins and is ruled out by Ann's return of red. Alone, the coat gives her L. An
+// answer with one's votes or chart and the other's returns is neither of those.
+test "a page sees its cut wholly before a change or wholly after it" {
+  set_time_limit(5m)
+  (before, after): (List<Text>, List<Text>) =
+    each(([], ["coat", "red"]), (["coat", "red"], []), (["coat"], ["coat", "red"]))
+  with_pea(() => {
+    _ = buy("ann-red", "ann", "red", "XL")
+    _ = send_back("ann-red", "too_small")
+    whole = [after, before].map(members => {
+      _ = list_cut("pea", members)
+      ask_size("ann", "coat").body
+    })
+
+    (answers, status) = simulate(only: [], () => {
+      tasks.all(
+        () => tasks.map_index(3, _ => ask_size("ann", "coat").body),
+        () => list_cut("pea", after).status(),
+      )
+    })
+
+    expect status == 204 and answers.all(body => whole.has(body))
+  })
+}
+
+test "a product may join or leave its cut while its page waits for a turn" {
+  (before, after, last): (List<Text>, List<Text>, Str) =
+    each(([], ["coat", "red"], pooled), (["coat", "red"], [], alone))
+  with_pea(() => {
+    _ = list_cut("pea", before)
+    set_peer("sql", :slow(100ms))
+    (answers, _) = tasks.all(
+      () => tasks.map_index(150, _ => ask_size("ann", "coat").body),
+      () => {
+        wait(1s)
+        list_cut("pea", after)
+      },
+    )
+
+    expect Set.of(answers) == Set.of([Text(alone), Text(pooled)])
+    expect ask_size("ann", "coat").body == last
+  })
+}
+
+test "whatever fails, a size isn't offered once a product that it was returned in has joined" {
+  set_time_limit(5m)
+  with_pea(() => {
+    _ = list_cut("pea", ["coat"])
+    _ = buy("ann-red", "ann", "red", "L")
+    _ = send_back("ann-red", "too_small")
+    (sent, asked) = simulate(() => (list_cut("pea", ["red", "coat"]), ask_size("ann", "coat")))
+    expect becomes_true(5m, () => ask_size("ann", "coat").end is :status(200))
+    expect ask_size("ann", "coat").text_at("cut_id") == "pea"
+    if sent.end is :status(204) {
+      if asked.end is :status(200) { expect asked.text_at("why_not") == "ruled_out" }
+    } else {
+      expect list_cut("pea", ["red", "coat"]).status() == 204
+    }
+
+    expect answer("ann", "coat") == ("ruled_out", 3)
   })
 }

@@ -9,6 +9,7 @@ import server/http
 import server/verbs { Verbs }
 import ./access { Purchases, Storefront }
 import ./catalog { RetailerId }
+import ./cut_lookup { Lookup }
 import ./cuts { Garment }
 import ./returns { Misfit, Reason }
 import ./sizing { Recommendation, Returned, Tally }
@@ -18,7 +19,7 @@ pub fn add_routes(edit router: http.Router<Text>) {
   // With a limit of its own, a request that waits its turn isn't one of the 512 that may run at
   // once.
   router.with(http.Options { time_limit: 30s }, group => {
-    group.query("GET /products/:id/recommendation", recommend)
+    group.read("GET /products/:id/recommendation", show_recommendation)
   })
 }
 
@@ -26,7 +27,20 @@ data ForShopper is http.Query { shopper_id: RetailerId }
 
 data Answer is Json { choice: format.Flat<Recommendation>, cut_id: Text? }
 
-fn recommend(caller: Storefront, edit tx: Tx, id: RetailerId, query: ForShopper) -> Answer {
+fn show_recommendation(caller: Storefront, id: RetailerId, query: ForShopper) -> Answer {
+  claim if succeeds { recommend(_, _, id, query, _) returned result }
+
+  lookup = cut_lookup.find(id)
+  db.snapshot(tx => recommend(caller, edit tx, id, query, lookup))
+}
+
+fn recommend(
+  caller: Storefront,
+  edit tx: Tx,
+  id: RetailerId,
+  query: ForShopper,
+  lookup: Lookup,
+) -> Answer {
   // The reply is sizing.stet's choice, from the votes that were counted for this shopper and
   // product.
   claim if succeeds {
@@ -34,7 +48,7 @@ fn recommend(caller: Storefront, edit tx: Tx, id: RetailerId, query: ForShopper)
   }
 
   claim before sizing.recommend(tallies, _, _, made_in) {
-    any count_in_turn(_, _, shopper, product) returned counted {
+    any count_in_turn(_, _, shopper, product, _) returned counted {
       shopper == query.shopper_id
         and product == id
         and tallies == counted.chart
@@ -44,7 +58,7 @@ fn recommend(caller: Storefront, edit tx: Tx, id: RetailerId, query: ForShopper)
 
   // The choice is given a whole list of returns that was read, and they're all this garment's.
   claim before misfits(_, _, searched) {
-    any count_in_turn(_, _, _, product) returned counted {
+    any count_in_turn(_, _, _, product, _) returned counted {
       product == id and searched == counted.garment
     }
   }
@@ -72,14 +86,14 @@ fn recommend(caller: Storefront, edit tx: Tx, id: RetailerId, query: ForShopper)
   }
 
   // Nor is it one that this product isn't made in.
-  claim every count_in_turn(_, _, _, _) returned counted {
+  claim every count_in_turn(_, _, _, _, _) returned counted {
     if succeeds and result.choice.value.size is some(size) { counted.made_in.has(size) }
   }
 
   evidence = access.evidence_for_sizing(caller)
 
   // This has to be the first read, since `tx` holds a connection from then on.
-  Count { garment, chart, made_in } = count_in_turn(edit tx, evidence, query.shopper_id, id)
+  Count { garment, chart, made_in } = count_in_turn(edit tx, evidence, query.shopper_id, id, lookup)
   if chart.is_empty() { fail error.not_found() }  // Every product has a size.
 
   returned = misfits(edit tx, evidence.where("shopper_id = {query.shopper_id}"), garment)
@@ -94,21 +108,27 @@ fn recommend(caller: Storefront, edit tx: Tx, id: RetailerId, query: ForShopper)
 // `made_in` has the sizes in `chart` that the one product comes in.
 data Count { garment: Garment, chart: List<Tally>, made_in: List<Text> }
 
+// A cut's products wait in one queue. The product may join or leave a cut while it waits, so what's
+// counted goes by `tx`, and not by the lookup that chose the queue.
 fn count_in_turn(
   edit tx: Tx,
   evidence: sql.Rows<Purchases>,
   shopper_id: Str,
   product_id: Text,
+  lookup: Lookup,
 ) -> Count {
   claim if succeeds {
     result.garment.product_id == product_id
       and count_votes(_, _, shopper_id, result.garment) returned result
   }
 
-  turns.run("product {product_id}", () => {
+  topic = if lookup.cut_id is some(id) { "cut {id}" } else { "product {product_id}" }
+  turns.run(topic, spent: lookup.took, () => {
     // A product that's in no cut spends its turn on one statement.
-    counted = count_votes(edit tx, evidence, shopper_id, Garment.alone(product_id))
-    if not counted.chart.is_empty() { return counted }
+    if lookup.cut_id is none {
+      counted = count_votes(edit tx, evidence, shopper_id, Garment.alone(product_id))
+      if not counted.chart.is_empty() { return counted }
+    }
 
     garment = cuts.garment_of(edit tx, product_id)
     count_votes(edit tx, evidence, shopper_id, garment)

@@ -4,6 +4,8 @@ import error
 import settings
 import server/slots
 
+pub const patience = 25s  // A request has 30 s in all.
+
 pub type Limits { per_topic: Int, total: Int }
 
 // SQL_POOL is the library's setting. Two of its connections never run a transaction, so leaving
@@ -14,13 +16,16 @@ pub fn limits_from_env() -> Limits {
 }
 
 // A read waits among those on its own topic first, so that a best seller's queue isn't everyone's.
-pub fn run<R>(topic: Str, slow_read: fn() -> R fails error.Error) -> R {
+// `spent` is how long it took to find its topic.
+pub fn run<R>(topic: Str, spent: Duration = 0s, slow_read: fn() -> R fails error.Error) -> R {
   limits = settings.Given<Limits>.get()
-  in_slot(topic, limits.per_topic, () => in_slot("slow reads", limits.total, slow_read))
+  left = max(patience - spent, 0s)
+  in_slot(topic, limits.per_topic, left, () => {
+    in_slot("slow reads", limits.total, left, slow_read)
+  })
 }
 
-// A request has 30 s in all.
-fn in_slot<R>(key: Str, count: Int, work: fn() -> R fails error.Error) -> R {
-  slots.run_when_free(key, () => count, 25s, work)
+pub fn in_slot<R>(key: Str, count: Int, timeout: Duration, work: fn() -> R fails error.Error) -> R {
+  slots.run_when_free(key, () => count, timeout, work)
     else fail error.unavailable("Too many slow reads are waiting.", code: "busy")
 }

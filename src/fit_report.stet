@@ -1,4 +1,4 @@
-// Shows merchandisers which products run small.
+// Shows merchandisers which products and cuts run small.
 import json { Json }
 import sql { Row }
 import server/db { Page }
@@ -11,6 +11,7 @@ import ./turns
 
 pub fn add_routes(edit router: http.Router<Text>) {
   router.read("GET /reports/runs-small", list_running_small)
+  router.read("GET /reports/cuts-run-small", list_cuts_running_small)
 }
 
 const min_complaints = 5
@@ -28,37 +29,85 @@ data Fit is Json, Row {
   percent_too_small: Int,
 }
 
+data CutFit is Json, Row {
+  cut_id: Text,
+  name: Text,
+  buyers: Int,
+  too_small: Int,
+  too_large: Int,
+  percent_too_small: Int,
+}
+
+// The `subject` is the product or the cut that a purchase is counted toward.
+data Sale is Row { subject: Text, shopper_id: Text, return_reason: Reason? }
+
+data Totals is Row {
+  subject: Text,
+  buyers: Int,
+  too_small: Int,
+  too_large: Int,
+  percent_too_small: Int,
+}
+
 // Buyers who can still return the product are included. Returns arrive before any window closes, so
 // without those buyers every new product would seem to run small.
-fn fit_of_products(evidence: sql.Rows<Purchases>) -> sql.Rows<Fit> {
-  """
-    select product_id, name, brand, buyers, too_small, too_large,
-      too_small * 100 / buyers as percent_too_small
+fn running_small(sales: sql.Rows<Sale>) -> sql.Rows<Totals> {
+  totals: sql.Rows<Totals> = """
+    select *, too_small * 100 / buyers as percent_too_small
     from (
-      select product_id, count(*) as buyers,
+      select subject, count(*) as buyers,
         count(*) filter (where small > 0 and large = 0) as too_small,
         count(*) filter (where large > 0 and small = 0) as too_large
       from (
-        select product_id,
+        select subject,
           count(*) filter (where return_reason = any({Misfit.too_small.reasons()})) as small,
           count(*) filter (where return_reason = any({Misfit.too_large.reasons()})) as large
-        from {evidence} where return_reason is distinct from {Reason.canceled}
-        group by product_id, shopper_id
+        from {sales} sale where return_reason is distinct from {Reason.canceled}
+        group by subject, shopper_id
       ) buyer
-      group by product_id
-    ) totals
-    join {access.products()} on product.id = product_id
+      group by subject
+    ) counts
     """
-}
 
-// The worst come first.
-fn list_running_small(caller: Merchandiser, paging: owned.Wanted<100>) -> Page<Fit> {
-  running_small = fit_of_products(access.evidence_for_report(caller)).where("""
+  totals.where("""
     too_small >= {min_complaints} and percent_too_small >= {min_percent}
       and too_small >= 2 * too_large
     """)
+}
 
-  turns.run("the report", () => {
-    db.page<Fit>(running_small, "percent_too_small desc, product_id desc", paging.page())
-  })
+// Both reports wait in one queue, and list the worst first.
+const topic: Str = "the reports"
+
+fn list_running_small(caller: Merchandiser, paging: owned.Wanted<100>) -> Page<Fit> {
+  totals = running_small("""
+    select product_id as subject, shopper_id, return_reason
+    from {access.evidence_for_report(caller)}
+    """)
+
+  rows: sql.Rows<Fit> = """
+    select subject as product_id, name, brand, buyers, too_small, too_large, percent_too_small
+    from {totals} totals join {access.products()} on product.id = subject
+    """
+
+  turns.run(
+    topic,
+    () => db.page<Fit>(rows, "percent_too_small desc, product_id desc", paging.page()),
+  )
+}
+
+fn list_cuts_running_small(caller: Merchandiser, paging: owned.Wanted<100>) -> Page<CutFit> {
+  totals = running_small("""
+    select cut_id as subject, shopper_id, return_reason
+    from {access.evidence_for_report(caller)} join {access.members()} using (product_id)
+    """)
+
+  rows: sql.Rows<CutFit> = """
+    select subject as cut_id, name, buyers, too_small, too_large, percent_too_small
+    from {totals} totals join {access.cuts()} on cut.id = subject
+    """
+
+  turns.run(
+    topic,
+    () => db.page<CutFit>(rows, "percent_too_small desc, cut_id desc", paging.page()),
+  )
 }

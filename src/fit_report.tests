@@ -1,11 +1,15 @@
 import json
 import server/scenarios
 import ./history { Sale, Shop, mostly_small, products, shopper_count }
-import ./shop { buy, list_product, merchandiser, order_system, send_back, storefront, with_server }
+import ./shop {
+  buy, list_cut, list_product, merchandiser, order_system, send_back, storefront, with_pea,
+  with_server,
+}
 
 with scenarios
 
 const path: Str = "/reports/runs-small"
+const cuts_path: Str = "/reports/cuts-run-small"
 
 fn buy_and_return(shopper: Str, product: Str, size: Str, reason: Str, is_gift: Bool = false) {
   id = "{shopper}-{product}-{size}"
@@ -106,6 +110,37 @@ test "a page has up to 100 products" {
     rest = merchandiser().get("{path}?after={first.text_at("next")}")
     expect rest.int_at("items.size") == 1 and rest.text_at("items.0.product_id") == "p000"
     expect merchandiser().get("{path}?limit=101").status() == 400
+  })
+}
+
+test "a cut counts each buyer once, and can run small though none of its products does" {
+  with_pea(() => {
+    for name in ["ed", "flo", "gus"] { buy_and_return(name, "coat", "M", "too_small") }
+    for name in ["gus", "hal", "ida"] { buy_and_return(name, "red", "M", "too_small") }
+    expect listed_count() == 0
+    expect merchandiser().get(cuts_path).json_at("items")
+      == `[{"cut_id":"pea","name":"pea",`
+        + `"buyers":8,"too_small":5,"too_large":0,"percent_too_small":62}]`
+
+    buy_and_return("ed", "red", "XL", "too_large")
+    expect merchandiser().get(cuts_path).json_at("items") == "[]"
+  })
+}
+
+test "the worst cuts come first, a page at a time, and their products are still listed" {
+  with_server(() => {
+    for (product, quiet, cut) in [("coat", 1, "b"), ("hat", 0, "a"), ("jeans", 1, "coat")] {
+      sell(product, small: 5, quiet: quiet)
+      _ = list_cut(cut, [product], ["S", "M", "L", "XL"])
+    }
+
+    _ = list_cut("empty", [])
+    first = merchandiser().get("{cuts_path}?limit=2")
+    expect first.text_at("items.0.cut_id") == "a" and first.text_at("items.1.cut_id") == "coat"
+    rest = merchandiser().get("{cuts_path}?limit=2&after={first.text_at("next")}")
+    expect rest.int_at("items.size") == 1 and rest.text_at("items.0.cut_id") == "b"
+    expect merchandiser().get("{cuts_path}?limit=101").status() == 400
+    expect listed_count() == 3
   })
 }
 

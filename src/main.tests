@@ -20,6 +20,7 @@ const routes: List<(Text, Text, List<Text>)> = [
   ("PUT", "/purchases/:id/return", ["order-system"]),
   ("GET", "/products/:id/recommendation", ["storefront"]),
   ("GET", "/reports/runs-small", ["merchandiser"]),
+  ("GET", "/reports/cuts-run-small", ["merchandiser"]),
 ]
 
 fn status_of(caller: scenarios.TestClient, method: Str, path: Str) -> Int {

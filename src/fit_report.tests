@@ -158,11 +158,26 @@ data Line {
 
 Line is json.Json
 
-fn line_if_small(sales: [Sale], product: Text) -> Line? {
+data CutLine is json.Json {
+  cut_id: Text,
+  name: Text,
+  buyers: Int,
+  too_small: Int,
+  too_large: Int,
+  percent_too_small: Int,
+}
+
+fn Line.of_cut(self) -> CutLine {
+  Line { product_id, name, buyers, too_small, too_large, percent_too_small, .. } = self
+  CutLine { cut_id: product_id, name, buyers, too_small, too_large, percent_too_small }
+}
+
+// The line for these products, if they were one with this id.
+fn line_if_small(sales: [Sale], id: Text, members: [Text]) -> Line? {
   var buyers = 0, too_small = 0, too_large = 0
   for shopper in 0..shopper_count {
     theirs = sales
-      .filter(s => s.shopper == shopper and s.product == product)
+      .filter(s => s.shopper == shopper and members.has(s.product))
       .filter(s => not s.is_gift and s.reason != some("canceled"))
     (was_small, was_large) = (theirs.any(s => s.was_small()), theirs.any(s => s.was_large()))
     if not theirs.is_empty() { buyers += 1 }
@@ -172,24 +187,21 @@ fn line_if_small(sales: [Sale], product: Text) -> Line? {
 
   if too_small < 5 or too_small * 5 < buyers or too_small < too_large * 2 { return none }
   percent_too_small = too_small * 100 / buyers
-  Line {
-    product_id: product,
-    name: product,
-    brand: "Acme",
-    buyers,
-    too_small,
-    too_large,
-    percent_too_small,
-  }
+  Line { product_id: id, name: id, brand: "Acme", buyers, too_small, too_large, percent_too_small }
 }
 
-// Returns how many products run small.
-fn compare(shop: Shop) -> Int {
-  expected = products
-    .filter_map(product => line_if_small(shop.sales, product))
-    .sorted_by(line => (line.percent_too_small, line.product_id[..]))
-    .reversed()
+fn worst_first(lines: [Line]) -> List<Line> {
+  lines.sorted_by(line => (line.percent_too_small, line.product_id[..])).reversed()
+}
 
+// Compares both reports, and returns how many products run small.
+fn compare(shop: Shop) -> Int {
+  of_cuts =
+    worst_first(shop.cuts.filter_map((id, cut) => line_if_small(shop.sales, id, cut.products)))
+  expect merchandiser().get(cuts_path).json_at("items")
+    == json.encode(of_cuts.map(line => line.of_cut()))
+
+  expected = worst_first(shop.charts.filter_map((id, _) => line_if_small(shop.sales, id, [id])))
   expect merchandiser().get(path).json_at("items") == json.encode(expected)
   expected.size
 }
@@ -200,6 +212,8 @@ test "the report agrees with the model's, before and after corrections" (seed: u
     var shop = Shop.open(seed, mostly_small)
     _ = compare(shop)
     shop.carry_on()
+    _ = compare(shop)
+    shop.add_cuts()
     _ = compare(shop)
   })
 }

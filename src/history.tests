@@ -2,11 +2,18 @@
 // should now be true, for the models to read. It shares no code with the server.
 import random { Rng }
 import server/scenarios { day, move_clock }
-import ./shop { buy, list_product, send_back }
+import ./shop { buy, list_cut, list_product, send_back }
 
 pub const products: List<Text> = ["shirt", "coat", "jeans"]
 pub const shopper_count = 16
 const labels: List<Text> = ["S", "M", "L"]
+
+// A shop with cuts has these products too, and each lacks a size.
+const colors: Map<Text, List<Text>> =
+  Map.of_pairs([("red", ["S", "L"]), ("navy", ["M", "L"]), ("gray", ["S", "M"])])
+
+fn sizes_sold(product: Str) -> List<Text> { colors.get(product) else labels }
+
 const small_reasons: List<Text> = ["too_small", "too_tight", "too_short"]
 const large_reasons: List<Text> = ["too_large", "too_loose", "too_long"]
 const other_reasons: List<Text> = ["damaged", "changed_mind", "other", "canceled"]
@@ -35,9 +42,12 @@ pub fn Sale.is_kept(self) -> Bool {
 pub fn Sale.was_small(self) -> Bool { @reason is some(reason) and small_reasons.has(reason) }
 pub fn Sale.was_large(self) -> Bool { @reason is some(reason) and large_reasons.has(reason) }
 
+pub data Cut { sizes: List<Text>, products: List<Text> }
+
 // A sale's id is its position in `sales`.
 pub type Shop {
   pub readonly charts: Map<Text, List<Text>> = Map(),
+  pub readonly cuts: Map<Text, Cut> = Map(),
   pub readonly sales: List<Sale> = [],
   reasons: List<Text>,
   today: Moment,
@@ -60,6 +70,54 @@ pub fn Shop.open(seed: u64, reasons: List<Text> = every_reason) -> Shop {
   shop
 }
 
+// Lists the colors, sells some more, and tries to make some cuts.
+pub fn Shop.add_cuts(edit self) {
+  for color, chart in colors { @set_chart(color, chart) }
+  for _ in 0..60 { @sell() }
+  @change_cuts()
+}
+
+// Many of these are refused. One cut has a product's id, and a cut's chart is often a member's.
+pub fn Shop.change_cuts(edit self) {
+  for _ in 0..16 {
+    var members = @charts.keys()
+    @rng.shuffle(edit members)
+    sizes = @pick([labels, labels + ["XL"], @charts[members[0]]])
+    members.truncate(@pick([0, 1, 2, 2, 2, 3, 3, 3]))
+    @set_cut(@pick(["pea", "shirt"]), Cut { sizes, products: members })
+
+    product = @pick(@charts.keys())
+    if @rng.below(4) == 0 { @reorder(product) } else { @set_chart(product, sizes_sold(product)) }
+  }
+}
+
+pub fn Shop.cut_of(self, product: Text) -> Text? {
+  @cuts.keys().first_where(id => @cuts[id].products.has(product))
+}
+
+// A product that's in no cut is sized like a cut of one.
+pub fn Shop.garment_of(self, product: Text) -> Cut {
+  id = @cut_of(product) else return Cut { sizes: @charts[product], products: [product] }
+  @cuts[id]
+}
+
+fn is_in_order(chart: [Text], cut_chart: [Text]) -> Bool {
+  places = chart.filter_map(size => cut_chart.find(size))
+  places.size == chart.size and places.is_sorted()
+}
+
+fn Shop.set_cut(edit self, id: Text, cut: Cut) {
+  reply = list_cut(id, cut.products, cut.sizes)
+  if cut.products.any(product => @cut_of(product) is some(other) and other != id) {
+    expect reply.text_at("code") == "in_another_cut"
+  } else if cut.products.any(product => not is_in_order(@charts[product], cut.sizes)) {
+    expect reply.text_at("code") == "chart_mismatch"
+  } else {
+    expect reply.status() == 204
+    @cuts[id] = cut
+  }
+}
+
 // Corrections, late retries, late returns, new sales and new charts arrive, and some windows close.
 pub fn Shop.carry_on(edit self) {
   for _ in 0..80 {
@@ -68,7 +126,7 @@ pub fn Shop.carry_on(edit self) {
       0..=4 => @correct(id)
       5..=6 => @return_for_any_reason(id)
       7 => @reuse_id(id)
-      8 => @reorder(@pick(products))
+      8 => @reorder(@pick(@charts.keys()))
       9 => @pass_day()
       else => @sell()
     }
@@ -78,13 +136,19 @@ pub fn Shop.carry_on(edit self) {
 fn Shop.pick<T: Copy>(edit self, items: [T]) -> T { items[@rng.below(items.size)] }
 
 fn Shop.set_chart(edit self, product: Text, chart: List<Text>) {
+  if @cut_of(product) is some(id) and not is_in_order(chart, @cuts[id].sizes) {
+    expect list_product(product, chart).text_at("code") == "chart_mismatch"
+    return
+  }
+
   expect list_product(product, chart).status() == 204
   @charts[product] = chart
 }
 
 // XS never sells, so it can come and go.
 fn Shop.reorder(edit self, product: Text) {
-  var chart = if @rng.below(2) == 0 { labels + ["XS"] } else { labels }
+  var chart = sizes_sold(product)
+  if @rng.below(2) == 0 { chart.push("XS") }
   @rng.shuffle(edit chart)
   @set_chart(product, chart)
 }
@@ -106,8 +170,9 @@ fn Shop.with_new_terms(edit self, sale: Sale) -> Sale {
 
 // Most shoppers take their usual size, so that there's often a size to recommend.
 fn Shop.sell(edit self) {
-  (id, shopper, product) = (@sales.size, @rng.below(shopper_count), @pick(products))
-  size = if @rng.below(4) == 0 { @pick(labels) } else if shopper < 12 { "M" } else { "L" }
+  (id, shopper, product) = (@sales.size, @rng.below(shopper_count), @pick(@charts.keys()))
+  wanted = if @rng.below(4) == 0 { @pick(labels) } else if shopper < 12 { "M" } else { "L" }
+  size = if sizes_sold(product).has(wanted) { wanted } else { @pick(sizes_sold(product)) }
   @sales.push(Sale {
     shopper,
     product,

@@ -2,20 +2,23 @@
 // histories. The model shares no code with the server.
 import json { Json }
 import server/scenarios
-import ./history { Sale, Shop, products, shopper_count }
+import ./history { Cut, Sale, Shop, shopper_count }
 import ./shop { ask_size, with_server }
 
 with scenarios
 
-fn kept_sizes(sales: [Sale], shopper: Int, product: Str) -> List<Text> {
-  sales.filter(s => s.shopper == shopper and s.product == product and s.is_kept()).map(s => s.size)
+fn kept_sizes(sales: [Sale], shopper: Int, garment: Cut) -> List<Text> {
+  sales
+    .filter(s => s.shopper == shopper and garment.products.has(s.product) and s.is_kept())
+    .map(s => s.size)
 }
 
-fn is_comparable(sales: [Sale], shopper: Int, other: Int, wanted: Str) -> Bool {
+fn is_comparable(shop: Shop, shopper: Int, other: Int, wanted: Cut) -> Bool {
   var lead = 0
-  for product in products {
-    (mine, theirs) = (kept_sizes(sales, shopper, product), kept_sizes(sales, other, product))
-    if product == wanted or mine.is_empty() or theirs.is_empty() { continue }
+  for garment in Set.of(shop.charts.keys().map(product => shop.garment_of(product))) {
+    (mine, theirs) =
+      (kept_sizes(shop.sales, shopper, garment), kept_sizes(shop.sales, other, garment))
+    if garment == wanted or mine.is_empty() or theirs.is_empty() { continue }
     lead += if mine.any(size => theirs.has(size)) { 1 } else { -1 }
   }
 
@@ -24,11 +27,12 @@ fn is_comparable(sales: [Sale], shopper: Int, other: Int, wanted: Str) -> Bool {
 
 fn rank(chart: [Text], size: Text) -> Int { chart.find(size) else panic("a sold size is listed") }
 
-fn votes_for(chart: [Text], sales: [Sale], shopper: Int, wanted: Str) -> List<Sale> {
+fn votes_for(shop: Shop, shopper: Int, wanted: Cut) -> List<Sale> {
+  (chart, sales) = (wanted.sizes, shop.sales.filter(s => wanted.products.has(s.product)))
   var votes = List<Sale>()
   for other in 0..shopper_count {
-    if not is_comparable(sales, shopper, other, wanted) { continue }
-    theirs = sales.filter(s => s.shopper == other and s.product == wanted and not s.is_gift)
+    if not is_comparable(shop, shopper, other, wanted) { continue }
+    theirs = sales.filter(s => s.shopper == other and not s.is_gift)
     outcomes = theirs.filter(s => s.is_kept() or s.was_small() or s.was_large())
     best = outcomes.max_by(s => (s.is_kept(), -s.days_ago, rank(chart, s.size), s.was_small()))
     vote = best else continue
@@ -49,7 +53,15 @@ fn keepers(votes: [Sale], size: Str) -> Int { votes.count(v => v.is_kept() and v
 
 // The whole reply. Comparing all of it also shows that the server sends nothing else.
 data Counts { size: Text, kept: Int, too_small: Int, too_large: Int }
-data Answer { size: Text? = none, why_not: Text? = none, voters: Int, votes: List<Counts> }
+
+data Answer {
+  size: Text? = none,
+  why_not: Text? = none,
+  voters: Int,
+  votes: List<Counts>,
+  cut_id: Text?? = none,
+}
+
 Answer is Json { writes_null = true }
 
 fn counts_for(votes: [Sale], size: Text) -> Counts {
@@ -61,7 +73,7 @@ fn counts_for(votes: [Sale], size: Text) -> Counts {
   }
 }
 
-fn answer_for(chart: [Text], votes: [Sale], own: [Sale]) -> Answer {
+fn answer_for(chart: [Text], votes: [Sale], own: [Sale], made_in: [Text]) -> Answer {
   counted = Answer { voters: votes.size, votes: chart.map(size => counts_for(votes, size)) }
   popular = chart.filter(size => keepers(votes, size) >= 3)
   if popular.is_empty() { return Answer { ..counted, why_not: "too_few_votes" } }
@@ -82,6 +94,8 @@ fn answer_for(chart: [Text], votes: [Sale], own: [Sale]) -> Answer {
   is_withheld = own.any(sale => sale.was_small() and sale.size == best)
   if is_withheld {
     Answer { ..counted, why_not: "ruled_out" }
+  } else if not made_in.has(best) {
+    Answer { ..counted, why_not: "not_made" }
   } else {
     Answer { ..counted, size: best }
   }
@@ -92,8 +106,10 @@ fn compare(shop: Shop) -> List<Answer> {
   var answers = List<Answer>()
   for shopper in 0..shopper_count {
     for product, chart in shop.charts {
-      own = shop.sales.filter(s => s.shopper == shopper and s.product == product)
-      expected = answer_for(chart, votes_for(chart, shop.sales, shopper, product), own)
+      garment = shop.garment_of(product)
+      own = shop.sales.filter(s => s.shopper == shopper and garment.products.has(s.product))
+      var expected = answer_for(garment.sizes, votes_for(shop, shopper, garment), own, chart)
+      if shop.cut_of(product) is some(id) { expected.cut_id = some(some(id)) }
       expect ask_size("{shopper}", product).body == json.encode(expected)
       answers.push(expected)
     }
@@ -120,4 +136,32 @@ test "a random history has answers with a size, and each reason for giving none"
       expect answers.any(answer => answer.why_not == some(doubt))
     }
   })
+}
+
+test "they agree in a shop with cuts too, as products join and leave" (seed: u64) {
+  set_time_limit(5m)
+  with_server(() => {
+    var shop = Shop.open(seed)
+    shop.add_cuts()
+    _ = compare(shop)
+    shop.carry_on()
+    shop.change_cuts()
+    _ = compare(shop)
+  })
+}
+
+test "random histories have cuts with a size, and with each reason for giving none" {
+  set_time_limit(5m)
+  var doubts = Set<Text>()
+  for seed in 0..10 {
+    with_server(() => {
+      var shop = Shop.open(u64(seed))
+      shop.add_cuts()
+      for answer in compare(shop) {
+        if answer.cut_id is not none { doubts.add(answer.why_not else "a size") }
+      }
+    })
+  }
+
+  expect doubts == Set.of(["a size", "too_few_votes", "no_agreement", "ruled_out", "not_made"])
 }

@@ -2,15 +2,21 @@
 // and nobody else may.
 import server/scenarios { TestClient, anonymous }
 import server/two_worlds { Worlds }
-import ./shop { buy, list_product, merchandiser, order_system, send_back, storefront, with_server }
+import ./shop {
+  buy, list_cut, list_product, merchandiser, order_system, send_back, storefront, with_server,
+}
 
 with scenarios
 
 fn outsiders() -> List<TestClient> { [storefront(), merchandiser(), anonymous()] }
 
+// Each scene is played with the coat alone, and with it in a cut.
+const cuts: List<List<Text>> = [[], ["coat", "red"]]
+
 // Everyone kept the shirt in M. The coat runs small, and L is the size to recommend to Ann and Ed.
-fn fill_shop(edit worlds: Worlds) {
-  for product in ["shirt", "coat"] { _ = list_product(product) }
+fn fill_shop(edit worlds: Worlds, members: List<Text>) {
+  for product in ["shirt", "coat", "red"] { _ = list_product(product) }
+  expect list_cut("pea", members, ["S", "M", "L", "XL"]).status() == 204
   for name in ["ann", "ed", "bo", "cy", "di"] { _ = buy("{name}-shirt", name, "shirt", "M") }
   for name in ["bo", "cy", "di"] { _ = buy("{name}-coat", name, "coat", "L") }
   for n in 0..5 {
@@ -24,8 +30,9 @@ fn fill_shop(edit worlds: Worlds) {
 test "nobody can tell that a gift was bought, or that it came back other than as too small" {
   set_time_limit(5m)
   reason = each("", "too_large")
+  members = cuts[each(0..2)]
   two_worlds.run(with_server, worlds => {
-    fill_shop(edit worlds)
+    fill_shop(edit worlds, members)
     _ = worlds.secretly(owner: order_system(), outsiders: outsiders(), () => {
       bought = buy("secret", "ed", "coat", "L", is_gift: true)
       if reason == "" { bought } else { send_back("secret", reason) }
@@ -35,8 +42,9 @@ test "nobody can tell that a gift was bought, or that it came back other than as
 
 test "a vote doesn't give away its purchase's id, its dates or the words of its return" {
   set_time_limit(5m)
+  members = cuts[each(0..2)]
   two_worlds.run(with_server, worlds => {
-    fill_shop(edit worlds)
+    fill_shop(edit worlds, members)
     _ = worlds.secretly_either(
       owner: order_system(),
       outsiders: outsiders(),
@@ -55,8 +63,9 @@ test "a vote doesn't give away its purchase's id, its dates or the words of its 
 // The storefront isn't an outsider here, since it may ask for either shopper's size.
 test "a merchandiser can't tell who sent a product back" {
   set_time_limit(5m)
+  members = cuts[each(0..2)]
   two_worlds.run(with_server, worlds => {
-    fill_shop(edit worlds)
+    fill_shop(edit worlds, members)
     _ = worlds.secretly_either(
       owner: order_system(),
       outsiders: [merchandiser(), anonymous()],

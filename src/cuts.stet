@@ -21,6 +21,10 @@ data Cut is Json, Row { name: Name, sizes: Chart, products: ProductIds }
 
 // Whether a product's chart is some or all of a cut's, in the same order.
 fn matches(chart: [Text], cut_chart: [Text]) -> Bool {
+  claim if result {
+    every size in chart { cut_chart.has(size) }
+  }
+
   cut_chart.filter(size => chart.has(size)) == chart
 }
 
@@ -119,6 +123,8 @@ pub fn Garment.alone(product_id: Text) -> Garment {
 }
 
 pub fn garment_of(edit tx: Tx, product_id: Text) -> Garment {
+  claim if succeeds { result.product_id == product_id }
+
   members = tx.all<Member>("""
     select * from {access.members()}
     where cut_id = (select cut_id from {access.members()} own where own.product_id = {product_id})

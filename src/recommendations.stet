@@ -238,6 +238,8 @@ fn count_votes(
   shopper_id: Str,
   garment: Garment,
 ) -> Count {
+  claim if succeeds { result.garment == garment }
+
   rows = tx.all<CountedSize>("""
     with vote as materialized (
       select size, fit from {comparable_votes(evidence, shopper_id, garment)} vote)

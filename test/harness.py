@@ -11,10 +11,12 @@ ROLES = ["merchandiser", "order_system", "storefront"]
 
 
 def call(role, method, path, body=None, escaped=False):
+    if isinstance(body, dict):
+        body = json.dumps(body, ensure_ascii=escaped).encode()
     request = urllib.request.Request(
         os.environ["URL"] + path,
         method=method,
-        data=None if body is None else json.dumps(body, ensure_ascii=escaped).encode(),
+        data=body,
         headers={"authorization": f"Bearer [REDACTED]{role}", "content-type": "application/json"},
     )
     with urllib.request.urlopen(request, timeout=60) as reply:
@@ -31,6 +33,10 @@ def buy(purchase_id, shopper, product, size, **changes):
         "shopper_id": shopper, "product_id": product, "size": size, "is_gift": False,
         "purchased_at": "2020-01-01T00:00:00Z", "window_closes_at": "2020-01-31T00:00:00Z",
     } | changes)
+
+
+def put_cut(cut_id, sizes, products):
+    call("merchandiser", "PUT", f"/cuts/{cut_id}", {"name": cut_id, "sizes": sizes, "products": products})
 
 
 def timed(what, work):

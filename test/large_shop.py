@@ -3,10 +3,13 @@
 
 It needs PROGRAM, PORT, URL and an empty database in DATABASE_URL. SHOPPERS sets the shop's size.
 """
+import json
 import os
+import random
 from concurrent.futures import ThreadPoolExecutor
+from urllib.error import HTTPError
 
-from harness import ask_size, buy, call, psql, server, timed
+from harness import ask_size, buy, call, psql, put_cut, server, timed
 
 SHOPPERS = int(os.environ.get("SHOPPERS", 20_000))
 PRODUCTS = 2_000
@@ -26,6 +29,50 @@ def largest_requests():
     buy("d" * 200, "d" * 200, shirt, sizes[0])
     answer = ask_size("d" * 200, coat)
     assert (answer["size"], answer["voters"], len(answer["votes"])) == (sizes[-1], 3, 200), answer
+
+    colors = [f"{n:0200}" for n in range(199)]
+    for color in colors:
+        call("merchandiser", "PUT", f"/products/{color}", product)
+    path, cut = "/cuts/" + "x" * 200, {"name": "👕" * 200, "sizes": sizes, "products": colors + [coat]}
+    body = json.dumps(cut)
+    for member in cut["products"]:
+        body = body.replace(member, "".join(f"\\u{ord(letter):04x}" for letter in member))
+    timed(f"the largest cut, in {len(body)} bytes", lambda: call("merchandiser", "PUT", path, body.encode()))
+    assert call("storefront", "GET", path) == cut
+    call("merchandiser", "PUT", f"/products/{coat}", product)
+    pooled = timed("its page", lambda: ask_size("d" * 200, colors[0]))
+    assert pooled == answer | {"cut_id": "x" * 200}, pooled
+
+
+def racing_cuts():
+    """In each round, 16 writes at once fight over three products and two cuts."""
+    rng, products, cuts = random.Random(0), ["red", "navy", "gray"], ["first", "second"]
+
+    def write(change):
+        try:
+            call("merchandiser", "PUT", *change)
+        except HTTPError as refusal:
+            assert json.load(refusal).get("code") in ("in_another_cut", "chart_mismatch"), refusal
+
+    def draw_change():
+        body = {"name": "x", "sizes": rng.sample("SML", rng.randint(1, 3))}
+        if rng.random() < 0.5:
+            return f"/products/{rng.choice(products)}", body | {"brand": "Acme"}
+        return f"/cuts/{rng.choice(cuts)}", body | {"products": rng.sample(products, rng.randint(1, 2))}
+
+    for product in products:
+        write((f"/products/{product}", {"name": "x", "brand": "Acme", "sizes": ["M"]}))
+    for cut_id in cuts:
+        put_cut(cut_id, ["M"], [])
+    with ThreadPoolExecutor(16) as pool:
+        for _ in range(60):
+            list(pool.map(write, [draw_change() for _ in range(16)]))
+            first, second = (call("merchandiser", "GET", f"/cuts/{cut_id}") for cut_id in cuts)
+            assert not set(first["products"]) & set(second["products"]), (first, second)
+            for cut in first, second:
+                for product in cut["products"]:
+                    chart = call("merchandiser", "GET", f"/products/{product}")["sizes"]
+                    assert chart == sorted(chart, key=cut["sizes"].index), (cut, product, chart)
 
 
 def racing_versions():
@@ -96,6 +143,29 @@ def large_shop():
     timed("the best seller again", lambda: ask_size("1", "jeans"))
 
 
+def best_seller_in_colors():
+    """The jeans' purchases are dealt out among 200 colors, whose cut then gives the same answer."""
+    before = timed("the best seller as one product", lambda: ask_size("1", "jeans"))
+    colors = [f"jeans{n}" for n in range(200)]
+    for color in colors:
+        call("merchandiser", "PUT", f"/products/{color}", {"name": "x", "brand": "x", "sizes": list("0123")})
+    psql("""
+      update purchase set product_id = 'jeans' || shopper_id::int / 4 % 200 where product_id = 'jeans';
+      vacuum analyze purchase;
+    """)
+    put_cut("jeans", list("0123"), colors)
+    put_cut("tight", list("0123"), ["p7", "p1999"])
+    after = timed("the best seller in 200 colors", lambda: ask_size("1", "jeans0"))
+    assert after == before | {"cut_id": "jeans"}, after
+    report = timed("the cuts' report", lambda: call("merchandiser", "GET", "/reports/cuts-run-small"))
+    assert [item["cut_id"] for item in report["items"]] == ["tight"], report
+
+    with ThreadPoolExecutor(24) as pool:
+        rush = [pool.submit(ask_size, "1", color) for color in colors[:24]]
+        timed("five other pages, in a rush on its colors", lambda: [ask_size("1", "p1900") for _ in range(5)])
+        assert all(page.result() == after for page in rush)
+
+
 def huge_accounts():
     """A firm buys its uniforms under one id, and the tills put every walk-in sale under another."""
     before = ask_size("1", "p1800")
@@ -118,8 +188,10 @@ def huge_accounts():
 with server():
     largest_requests()
     racing_versions()
+    racing_cuts()
     large_shop()
 
 # Postgres plans a statement's first few runs on a connection in another way than the rest.
 with server():
     huge_accounts()
+    best_seller_in_colors()

@@ -7,7 +7,7 @@ pass takes a fraction of a second, and a pass for each of them takes minutes.
 import itertools
 import time
 
-from harness import ask_size, call, psql, server
+from harness import ask_size, call, psql, put_cut, server
 
 PURCHASES = 27_000
 REGULARS = 3_000
@@ -18,7 +18,7 @@ def fill_shop(shoppers, products, copies):
     """Each big buyer has that many copies of that many products. Everyone has the tee, and the
     regulars also have p1 and the jeans."""
     psql(f"""
-      truncate purchase, size, product;
+      truncate cut_member, cut, purchase, size, product;
       insert into product
         select 'p' || n, 'A garment', 'Acme' from generate_series(1, {products}) n
         union all values ('tee', 'Tee', 'Acme'), ('jeans', 'Jeans', 'Acme');
@@ -54,6 +54,17 @@ def read_everything(shape):
     quickly(f"the report in {shape}", lambda: call("merchandiser", "GET", "/reports/runs-small"))
 
 
+def read_with_cuts(shape):
+    """Each 200 products are a cut, so the last of the first cut has all of p1's buyers."""
+    products = [f"p{n + 1}" for n in range(shape[1])]
+    for start in range(0, len(products), 200):
+        quickly(f"a cut in {shape}", lambda: put_cut(f"p{start}", ["M"], products[start:start + 200]))
+    read_everything(shape)
+    answer = quickly(f"another color in {shape}", lambda: ask_size("regular1", products[:200][-1]))
+    assert (answer["cut_id"], answer["voters"]) == ("p0", REGULARS + shape[0] - 1), answer
+    quickly(f"the cuts' report in {shape}", lambda: call("merchandiser", "GET", "/reports/cuts-run-small"))
+
+
 with server():
     pass  # It creates the tables.
 
@@ -68,3 +79,5 @@ for is_spread in itertools.product([False, True], repeat=3):
     for plans in "force_custom_plan", "force_generic_plan":
         with server(plan_cache_mode=plans, work_mem="256kB"):
             read_everything(shape)
+            read_with_cuts(shape)
+        psql("truncate cut_member, cut")

@@ -38,19 +38,52 @@ The reply is:
 |-|-|-|
 | `PUT /products/:id` | Merchandiser | Sets a product's `name`, `brand` and `sizes`, smallest first |
 | `GET /products/:id` | Any of the three | Shows those |
+| `PUT /cuts/:id` | Merchandiser | Sets a cut's `name`, `sizes` and `products`, as below |
+| `GET /cuts/:id` | Any of the three | Shows those |
 | `PUT /purchases/:id` | Order system | Records the purchase of one garment, as above |
 | `PUT /purchases/:id/return` | Order system | Records its return, as in `{"reason": "too_tight"}` |
 | `GET /purchases/:id` | Order system | Shows the purchase, with any `return_reason`. Its `version` and `return_version` are null where there's none |
 | `GET /products/:id/recommendation?shopper_id=…` | Storefront | Gives a size and the votes |
 | `GET /reports/runs-small` | Merchandiser | Lists the products that run small with their counts, worst first. For more, pass the reply's `next` as `after` |
+| `GET /reports/cuts-run-small` | Merchandiser | The same for cuts, counting each buyer once for the whole cut |
 | `GET /healthz` | Anyone | Says whether the server is taking requests. It doesn't ask the database |
 
 A PUT replies with 204. Without versions the last to arrive wins, so a late retry can undo a
-correction. Purchases and returns can have versions, as below, but products can't.
+correction. Purchases and returns can have versions, as below, but products and cuts can't.
 
 The reasons `too_small`, `too_tight` and `too_short` mean too small, and `too_large`, `too_loose` and
 `too_long` mean too large. `damaged`, `changed_mind`, `other` and `canceled` say nothing about the
 size. Report an order that never arrived as `canceled`, or it will count as kept.
+
+## Cuts
+
+Products that fit alike, such as the colors of one coat, can share their evidence in a cut. Here the
+coat above is joined by a red one, which nobody has bought:
+
+    put $M /products/red '{"name": "Red pea coat", "brand": "Nord", "sizes": ["M", "L", "XL"]}'
+    put $M /cuts/pea '{"name": "Pea coat", "sizes": ["M", "L", "XL"], "products": ["coat", "red"]}'
+    curl "127.0.0.1:8080/products/red/recommendation?shopper_id=ann" -H "Authorization: Bearer $S"
+
+The reply is:
+
+    {"size":"L","why_not":null,"voters":3,"votes":[
+      {"size":"M","kept":0,"too_small":0,"too_large":0},
+      {"size":"L","kept":3,"too_small":0,"too_large":0},
+      {"size":"XL","kept":0,"too_small":0,"too_large":0}],"cut_id":"pea"}
+
+A cut has up to 200 different products, and each PUT replaces it whole. Joining or leaving counts from
+the next request, for past purchases too. After any 400, a cut's refusals come in this order, and each
+names a product at fault:
+
+| Refusal | If a product |
+|-|-|
+| 422 `not_in_catalog` | Is unknown |
+| 409 `in_another_cut` | Is in another cut, which is named too |
+| 409 `chart_mismatch` | Has a chart that isn't some or all of the cut's sizes, in the cut's order |
+
+`PUT /products/:id` leaves a product in its cut, and gets `chart_mismatch` too if the new chart wouldn't
+match. A purchase needs a size from its own product's chart. A build from before cuts ignores them, so
+upgrade every copy of the server before making one.
 
 ## Numbering reports
 
@@ -80,20 +113,23 @@ nothing, not even its version.
 
 ## How a size is chosen
 
+A **garment** is a whole cut, with the cut's chart, or a product that's in no cut.
+
 1. A purchase is **kept** once its window has closed, if it wasn't a gift and wasn't returned.
 2. Another shopper is **comparable** if, of the other garments that both kept, they kept most in the
    same size.
-3. Each of those who has an outcome with this product has **one vote**: the size that they last
+3. Each of those who has an outcome with this garment has **one vote**: the size that they last
    kept, or if they kept none, the size that they last returned for its fit.
 4. A return as too small speaks against that size and the smaller ones, and one as too large against
    that size and the larger ones. A size is **supported** if at least three voters kept it, and
    fewer spoke against it than kept it.
-5. The shopper's own returns of this product **rule out** every size that they speak against.
+5. The shopper's own returns of this garment **rule out** every size that they speak against.
 6. Of the supported sizes that are left, the one that most voters kept wins.
 
 Otherwise `size` is null, and `why_not` is `too_few_votes` if no size has three keepers, `ruled_out`
 if the shopper's own returns leave no supported size or the winner came back too small as their gift,
-or `no_agreement` if the votes tie or conflict. NOTES.md has the smaller rules.
+`not_made` if the winner would be given but this product isn't made in it, or `no_agreement` if the
+votes tie or conflict. NOTES.md has the smaller rules.
 
 A voter's return counts at once, as an early warning, while a keep waits for its window. So a burst of
 sales can change or withhold an answer for a while. If five kept M and three kept L, and then 50 buy M
@@ -103,7 +139,7 @@ and five return it as too small, the answer is L until their windows close.
 
 - A product has one ordered chart, on which too short is too small and too long is too large. That is
   rough for waist-and-leg sizes, where one return can rule out sizes that would have fitted.
-- An id in a path, which is a product's or a purchase's, has no slashes. Even %2F gets 400.
+- An id in a path, which is a product's, a cut's or a purchase's, has no slashes. Even %2F gets 400.
 - Counts are exact and fresh, with no sample and no old answer. So four cores give about two answers
   a second for a product with 200,000 buyers, and a request that waits too long gets 503.
 
@@ -114,30 +150,37 @@ steps 4 to 6 in their own terms, and share no helper or threshold with the code.
 - The size is never one that the shopper returned for its fit, nor a gift's that they returned as too
   small. Of those that they bought for themselves, it's larger than any that they returned as too
   small, and smaller than any that they returned as too large.
+- It's one of the sizes that the product is said to be made in. Reading those is only tested.
 - At least three voters kept it. Fewer spoke against it, counting every vote that it or a larger size
   was too small, or that it or a smaller size was too large. Which of a voter's purchases is their
   vote is only tested.
 - If one supported size that isn't ruled out has more keepers than the others, that's the answer, and
-  otherwise there's none. A gift can withhold that size, but can't lead to another.
+  otherwise there's none. A gift, or the product's not being made in it, can withhold that size, but
+  can't lead to another.
 - `why_not` is as described above, the votes are passed on unchanged, and `voters` is their total.
 
 **Proved of the routes:**
 - The recommendation's handler returns that choice, made from the votes that it counted for this
-  shopper and product, and from a whole list of this product's returns that it read. It fails if it
-  can't read the returns, and never returns a size that it found among them as too small. That the
-  list is the shopper's own, and that their gifts are read too, are only tested.
+  shopper and product, and from a whole list of returns that it read for the same garment. It fails
+  if it can't read the returns, and never returns a size that it found among them as too small, nor
+  one that it didn't find the product to be made in. That the garment is the product's whole cut, that
+  the list is the shopper's own, and that their gifts are read too, are only tested.
 - Each of the three role checks lets in its own role and no other. Which role a token has, and which
   check a route asks for, are only tested.
-- The compiler checks that only the three PUT handlers write to the database, apart from migrations.
+- The compiler checks that only the four PUT handlers write to the database, apart from migrations.
 
 **The proofs stop at the SQL.** They know nothing of what a statement finds or stores, nor of the
 JSON that's sent, and they don't rule out a panic. Each statement is checked against the schema.
 
 **Only tested**, on a real Postgres:
 - Finding the shopper's returns and the comparable shoppers, what each reason means, the return
-  window, leaving out gifts, one vote each, and all of the report. Besides examples, each whole
-  recommendation and the report's list are compared with plain models, on random histories that have
-  windows of several lengths, corrections with and without versions, late returns and reordered charts.
+  window, leaving out gifts, one vote each, and all of both reports. Besides examples, each whole
+  recommendation and the reports' lists are compared with plain models, on random histories that have
+  windows of several lengths, corrections with and without versions, late returns, reordered charts,
+  and products that join and leave cuts.
+- That a product's chart matches its cut's. Both PUTs check it in a serializable transaction, and are
+  raced in a simulation and on the built server. The database doesn't check another program's writes.
+- That a page sees its cut wholly before a change or wholly after it, even if it was waiting its turn.
 - That only counts are shown. src/privacy.tests plays a scene in two worlds, and finds that only the
   order system can tell that a gift was kept or was too large, or what a voter's purchase had for its
   id, dates and exact reason. Nor can a merchandiser tell who sent a product back. It doesn't compare
@@ -147,15 +190,16 @@ JSON that's sent, and they don't rule out a panic. Each statement is checked aga
 - All that's said of versions above. The highest stands when reports are shuffled, repeated and raced,
   and a corrected reason outlasts a late retry through simulated crashes and lost calls.
 - Every route against every role, retries, simultaneous writes, and the limits on sizes and pages.
-- That a rush of pages or reports doesn't hold up the writes, nor a rush on one product the others'
-  pages, and that reads stay quick when a few accounts have most of the purchases.
+- That a rush of pages or reports doesn't hold up the writes, nor a rush on one product or one cut the
+  others' pages, and that reads stay quick when a few accounts have most of the purchases.
 
 **Checked at run time**, by the database: a purchase is stored once, its size stays in the chart, its
 window doesn't close before it was made, and no update takes its return back. Once a purchase or a
 return has a version, no update lowers or removes that, or changes the gift flag, moments or reason
-without raising it.
+without raising it. A product is in one cut at most.
 
 **Speed.** Answers are computed afresh, in a time that grows with the histories of the shopper and of
-the product's buyers. With two million purchases on four cores, a rarely bought product took 10 to
+the garment's buyers. With two million purchases on four cores, a rarely bought product took 10 to
 20 ms, one with 200,000 buyers 1.7 to 3.5 s, and the report 1.1 s (test/large_shop.py, with
-`SHOPPERS=200000`).
+`SHOPPERS=200000`). With its purchases dealt out among a cut's 200 colors, that best seller took 1.7 s
+where it had taken 1.6 s.

@@ -2,7 +2,12 @@
 
 ## Open questions about the spec
 
-None.
+- What should a shopper get if the size that they last kept can't be offered? The ticket gives it
+  without exception, but rules 1 and 11 forbid one that their returns say is too small, or that this
+  product isn't made in. For now they get `too_few_votes`, and not `ruled_out`, `not_made` or a size
+  that they kept earlier.
+- Should their own return as too large withhold the size that they last kept too? For now it does, as
+  it would a size from the votes, even if they kept that size afterwards.
 
 ## Rules that must always hold
 
@@ -11,9 +16,10 @@ None.
 2. Nothing counts as kept while its buyer can still return it, or once they have.
 3. A gift says nothing about anyone's size. All it can do is withhold its own, by rule 1.
 4. Each comparable shopper has one vote, however much they bought and however often it was reported.
-5. When the evidence is thin, I get no size rather than a guess.
+5. When the evidence is thin, I get no size rather than a guess. A size that I kept myself is evidence
+   enough.
 6. Only the order system can change what was bought or returned, and nobody is shown another
-   shopper's purchases, only counts.
+   shopper's purchases, only counts. The storefront may be told the size that I last kept, for my page.
 7. However busy the product pages and reports are, the order system can record purchases and returns.
 8. If each report has its own version, then once all have been accepted, a purchase and its return
    each stand as their highest version says, whatever order they came in, however often, and even if
@@ -26,6 +32,9 @@ None.
     any product of its cut.
 12. A product is in one cut at most, and its chart always matches that cut's, even when merchandisers
     write at the same moment.
+13. If the page says that I kept a size before, I did: I bought it for myself, its window has closed,
+    and that purchase wasn't returned.
+14. What I kept of a garment never changes its votes, nor a size that they give me.
 
 ## Other rules
 
@@ -49,6 +58,7 @@ None.
 - If a voter's latest purchases were made at the same moment, the vote is for the largest size. If
   that size came back both ways, it's a vote for too small. If it was only too large, the vote is for
   the smallest of them that was too large.
+- Voters' returns don't count against the size that a shopper falls back on, however many there are.
 - A shopper whom the service has never heard of gets `too_few_votes`, and not an error.
 - The storefront is trusted with small counts. It gets the votes even when there are too few for a
   size, though it could work out a voter by asking about several shoppers, and `ruled_out` tells it

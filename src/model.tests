@@ -57,6 +57,7 @@ data Counts { size: Text, kept: Int, too_small: Int, too_large: Int }
 data Answer {
   size: Text? = none,
   why_not: Text? = none,
+  based_on: Text?? = none,
   voters: Int,
   votes: List<Counts>,
   cut_id: Text?? = none,
@@ -73,10 +74,28 @@ fn counts_for(votes: [Sale], size: Text) -> Counts {
   }
 }
 
+// The size that the shopper last kept, if they may be offered it.
+fn own_size(chart: [Text], own: [Sale], made_in: [Text]) -> Text? {
+  kept = own.filter(sale => sale.is_kept())
+  size = (try kept.max_by(sale => (-sale.days_ago, rank(chart, sale.size)))).size
+  is_withheld = own.any(sale => {
+    if sale.is_gift {
+      sale.was_small() and sale.size == size
+    } else {
+      speaks_against(chart, sale, size)
+    }
+  })
+
+  if is_withheld or not made_in.has(size) { none } else { size }
+}
+
 fn answer_for(chart: [Text], votes: [Sale], own: [Sale], made_in: [Text]) -> Answer {
   counted = Answer { voters: votes.size, votes: chart.map(size => counts_for(votes, size)) }
   popular = chart.filter(size => keepers(votes, size) >= 3)
-  if popular.is_empty() { return Answer { ..counted, why_not: "too_few_votes" } }
+  if popular.is_empty() {
+    size = own_size(chart, own, made_in) else return Answer { ..counted, why_not: "too_few_votes" }
+    return Answer { ..counted, size, based_on: some(some("own_purchase")) }
+  }
 
   backed = popular.filter(size => {
     keepers(votes, size) > votes.count(vote => speaks_against(chart, vote, size))
@@ -131,7 +150,8 @@ test "the server's answers agree with the model's, before and after corrections"
 test "a random history has answers with a size, and each reason for giving none" {
   with_server(() => {
     answers = compare(Shop.open(1))
-    expect 5 <= answers.count(answer => answer.size is not none) <= 43
+    expect 5 <= answers.count(answer => answer.size is not none and answer.based_on is none) <= 43
+    expect answers.any(answer => answer.based_on is not none)
     for doubt in ["too_few_votes", "no_agreement", "ruled_out"] {
       expect answers.any(answer => answer.why_not == some(doubt))
     }
@@ -158,10 +178,12 @@ test "random histories have cuts with a size, and with each reason for giving no
       var shop = Shop.open(u64(seed))
       shop.add_cuts()
       for answer in compare(shop) {
-        if answer.cut_id is not none { doubts.add(answer.why_not else "a size") }
+        if answer.cut_id is none { continue }
+        doubts.add(answer.why_not else if answer.based_on is none { "a size" } else { "their own" })
       }
     })
   }
 
-  expect doubts == Set.of(["a size", "too_few_votes", "no_agreement", "ruled_out", "not_made"])
+  expect doubts
+    == Set.of(["a size", "their own", "too_few_votes", "no_agreement", "ruled_out", "not_made"])
 }

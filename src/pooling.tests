@@ -100,7 +100,8 @@ test "shoppers are compared by cut, and never by the one that's being sized" {
     expect answer("ed", "coat") == ("L", 3)
 
     _ = buy("flo-coat", "flo", "coat", "L")
-    expect answer("flo", "red") == ("too_few_votes", 0)
+    expect answer("flo", "red") == ("L", 0)
+    expect ask_size("flo", "red").text_at("based_on") == "own_purchase"
 
     // That's so on the page of a product that's in no cut, too.
     _ = list_cut("pea", [])

@@ -12,7 +12,7 @@ import ./catalog { RetailerId }
 import ./cut_lookup { Lookup }
 import ./cuts { Garment }
 import ./returns { Misfit, Reason }
-import ./sizing { Recommendation, Returned, Tally }
+import ./sizing { Kept, Recommendation, Returned, Tally }
 import ./turns
 
 pub fn add_routes(edit router: http.Router<Text>) {
@@ -41,18 +41,19 @@ fn recommend(
   query: ForShopper,
   lookup: Lookup,
 ) -> Answer {
-  // The reply is sizing.stet's choice, from the votes that were counted for this shopper and
-  // product.
+  // The reply is sizing.stet's choice, from the votes and the kept sizes that were read for this
+  // shopper and product.
   claim if succeeds {
-    any sizing.recommend(_, _, _, _) returned chosen { chosen == result.choice.value }
+    any sizing.recommend(_, _, _, _, _) returned chosen { chosen == result.choice.value }
   }
 
-  claim before sizing.recommend(tallies, _, _, made_in) {
+  claim before sizing.recommend(tallies, _, _, made_in, kept) {
     any count_in_turn(_, _, shopper, product, _) returned counted {
       shopper == query.shopper_id
         and product == id
         and tallies == counted.chart
         and made_in == counted.made_in
+        and kept == counted.kept
     }
   }
 
@@ -63,11 +64,11 @@ fn recommend(
     }
   }
 
-  claim before sizing.recommend(_, own, _, _) { misfits(_, _, _) returned own }
+  claim before sizing.recommend(_, own, _, _, _) { misfits(_, _, _) returned own }
 
   // The gifts are this shopper's, and only a size that came back as too small is withheld for one.
   claim before access.gifts_from(_, giver) { giver == query.shopper_id }
-  claim before sizing.recommend(_, _, gift_sizes, _) {
+  claim before sizing.recommend(_, _, gift_sizes, _, _) {
     any misfits(_, _, _) returned gifts {
       every size in gift_sizes {
         any gift in gifts { gift.size == size and gift.misfit is :too_small }
@@ -93,7 +94,8 @@ fn recommend(
   evidence = access.evidence_for_sizing(caller)
 
   // This has to be the first read, since `tx` holds a connection from then on.
-  Count { garment, chart, made_in } = count_in_turn(edit tx, evidence, query.shopper_id, id, lookup)
+  Count { garment, chart, made_in, kept } =
+    count_in_turn(edit tx, evidence, query.shopper_id, id, lookup)
   if chart.is_empty() { fail error.not_found() }  // Every product has a size.
 
   returned = misfits(edit tx, evidence.where("shopper_id = {query.shopper_id}"), garment)
@@ -101,12 +103,13 @@ fn recommend(
     .filter(gift => gift.misfit is :too_small)
     .map(gift => gift.size)
 
-  choice = sizing.recommend(chart, returned, small_gifts, made_in)
+  choice = sizing.recommend(chart, returned, small_gifts, made_in, kept)
   Answer { choice: format.Flat(choice), cut_id: garment.cut_id }
 }
 
-// `made_in` has the sizes in `chart` that the one product comes in.
-data Count { garment: Garment, chart: List<Tally>, made_in: List<Text> }
+// `made_in` has the sizes in `chart` that the one product comes in. `kept` has the latest purchase
+// that the shopper kept in each size.
+data Count { garment: Garment, chart: List<Tally>, made_in: List<Text>, kept: List<Kept> }
 
 // A cut's products wait in one queue. The product may join or leave a cut while it waits, so what's
 // counted goes by `tx`, and not by the lookup that chose the queue.
@@ -230,8 +233,9 @@ fn comparable_votes(
     """
 }
 
-data CountedSize is Row { tally: Tally, is_made: Bool }
+data CountedSize is Row { tally: Tally, is_made: Bool, own_purchased_at: Moment? }
 
+// This also reads what the shopper kept of the garment, which spares each page another statement.
 fn count_votes(
   edit tx: Tx,
   evidence: sql.Rows<Purchases>,
@@ -242,8 +246,12 @@ fn count_votes(
 
   rows = tx.all<CountedSize>("""
     with vote as materialized (
-      select size, fit from {comparable_votes(evidence, shopper_id, garment)} vote)
+      select size, fit from {comparable_votes(evidence, shopper_id, garment)} vote),
+    own as materialized (
+      select size, max(purchased_at) as purchased_at from {kept_among(evidence)}
+      where shopper_id = {shopper_id} and product_id in ({garment.products}) group by size)
     select label as size, is_made,
+      (select purchased_at from own where own.size = chart.label) as own_purchased_at,
       count(*) filter (where fit = 'kept') as kept,
       count(*) filter (where fit = 'too_small') as too_small,
       count(*) filter (where fit = 'too_large') as too_large
@@ -252,5 +260,7 @@ fn count_votes(
     """)
 
   made_in = rows.filter(row => row.is_made).map(row => row.tally.size)
-  Count { garment, chart: rows.map(row => row.tally), made_in }
+  kept =
+    rows.filter_map(row => Kept { size: row.tally.size, purchased_at: try row.own_purchased_at })
+  Count { garment, chart: rows.map(row => row.tally), made_in, kept }
 }

@@ -1,5 +1,5 @@
-// Chooses a size from the votes of comparable shoppers. A `chart` has a Tally for each of the
-// garment's sizes, with the smallest first.
+// Chooses a size from the votes of comparable shoppers, or if those are too few, from what the
+// shopper kept. A `chart` has a Tally for each of the garment's sizes, with the smallest first.
 import json { Json }
 import sql { Row }
 import ./returns { Misfit }
@@ -13,6 +13,9 @@ pub Tally is Row
 
 // A size of this garment that the shopper bought for themselves, and sent back.
 pub data Returned { size: Text, misfit: Misfit }
+
+// A size of this garment that the shopper bought for themselves, and kept.
+pub data Kept { size: Text, purchased_at: Moment }
 
 // Why there's no size to recommend.
 pub type Doubt = too_few_votes | no_agreement | ruled_out | not_made
@@ -64,8 +67,27 @@ pub fn choose(chart: [Tally], returned: [Returned]) -> Choice {
   :withheld(:too_few_votes)
 }
 
+// Of several sizes that were bought at the same moment, it's the largest.
+fn last_kept(chart: [Tally], kept: [Kept]) -> Size? {
+  latest = try kept.max_by(own => own.purchased_at)
+  chart.find_last_where(tally => {
+    kept.any(own => own.size == tally.size and own.purchased_at == latest.purchased_at)
+  })
+}
+
+// Where a size came from, if it wasn't the votes.
+pub type Basis = own_purchase
+pub Basis is Json
+
 // It has either a `size` or a `why_not`.
-pub data Recommendation { size: Text?, why_not: Doubt?, voters: Int, votes: List<Tally> }
+pub data Recommendation {
+  size: Text?,
+  why_not: Doubt?,
+  based_on: Basis?? = none,  // With `??`, a none is left out of the JSON, and isn't a null.
+  voters: Int,
+  votes: List<Tally>,
+}
+
 pub Recommendation is Json { writes_null = true }
 
 // `small_gifts` has the sizes that the shopper gave away and sent back as too small. A gift has no
@@ -76,6 +98,7 @@ pub fn recommend(
   returned: [Returned],
   small_gifts: [Text],
   made_in: [Text],
+  kept: [Kept],
 ) -> Recommendation {
   claim result.votes == chart
   claim result.voters
@@ -151,14 +174,28 @@ pub fn recommend(
       and not made_in.has(chart[at].size)
   }
 
-  (size, why_not): (Text?, Doubt?) = match choose(chart, returned) {
+  voters = chart.sum(tally => tally.kept + tally.too_small + tally.too_large)
+  choice = choose(chart, returned)
+  if choice is :withheld(:too_few_votes) and last_kept(chart, kept) is some(at) {
+    size = chart[at].size
+    if not is_ruled_out(chart, at, returned) and not small_gifts.has(size) and made_in.has(size) {
+      return Recommendation {
+        size,
+        why_not: none,
+        based_on: some(:own_purchase),
+        voters,
+        votes: chart,
+      }
+    }
+  }
+
+  (size, why_not): (Text?, Doubt?) = match choice {
     :size_at(at) if small_gifts.has(chart[at].size) => (none, :ruled_out)
     :size_at(at) if not made_in.has(chart[at].size) => (none, :not_made)
     :size_at(at) => (chart[at].size, none)
     :withheld(doubt) => (none, doubt)
   }
 
-  voters = chart.sum(tally => tally.kept + tally.too_small + tally.too_large)
   Recommendation { size, why_not, voters, votes: chart }
 }
 

@@ -15,8 +15,9 @@ fn answer(
   returned: [Returned] = [],
   small_gifts: [Text] = [],
   made_in: [Text] = ["S", "M", "L"],
+  kept: [Kept] = [],
 ) -> Text {
-  found = recommend(chart, returned, small_gifts, made_in)
+  found = recommend(chart, returned, small_gifts, made_in, kept)
   if found.why_not is some(doubt) { return doubt.name }
   found.size else panic("a recommendation has a size or a reason")
 }
@@ -65,5 +66,34 @@ test "a winner that the product isn't made in is withheld, unless there's anothe
 
 test "every vote is counted in the reply" {
   chart = chart_of([1, 2, 0], too_small: [4, 0, 0], too_large: [0, 0, 8])
-  expect recommend(chart, [], [], []).voters == 15
+  expect recommend(chart, [], [], [], []).voters == 15
+}
+
+fn kept_at(second: Int, size: Text) -> Kept {
+  Kept { size, purchased_at: Moment.from_seconds(second) }
+}
+
+test "with too few votes, it's the size that was last kept, and the largest in one order" {
+  thin = chart_of([2, 2, 2])
+  expect answer(thin, kept: [kept_at(1, "L"), kept_at(3, "S"), kept_at(2, "M")]) == "S"
+  expect answer(thin, kept: [kept_at(2, "M"), kept_at(2, "S"), kept_at(1, "L")]) == "M"
+  expect answer(chart_of([0, 0, 0], too_small: [0, 9, 0]), kept: [kept_at(1, "M")]) == "M"
+}
+
+test "a kept size changes no other answer" {
+  kept = [kept_at(1, "S")]
+  expect answer(chart_of([0, 3, 0]), kept: kept) == "M"
+  expect answer(chart_of([0, 3, 3]), kept: kept) == "no_agreement"
+  expect answer(chart_of([0, 3, 0]), small_gifts: ["M"], kept: kept) == "ruled_out"
+  expect answer(chart_of([0, 3, 0]), made_in: ["S"], kept: kept) == "not_made"
+}
+
+test "a last kept size that can't be offered leads to no earlier one" {
+  (thin, kept) = (chart_of([0, 0, 0]), [kept_at(1, "S"), kept_at(1, "L"), kept_at(2, "M")])
+  for misfit in Misfit.all {
+    expect answer(thin, [Returned { size: "M", misfit }], kept: kept) == "too_few_votes"
+  }
+
+  expect answer(thin, small_gifts: ["M"], kept: kept) == "too_few_votes"
+  expect answer(thin, made_in: ["S", "L"], kept: kept) == "too_few_votes"
 }

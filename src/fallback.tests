@@ -1,0 +1,88 @@
+// With too few votes, a shopper gets the size that they last kept.
+import server/scenarios
+import ./shop { ask_size, buy, list_cut, send_back, size_or_doubt, with_pea }
+
+with scenarios
+
+// The size or the reason for none, and how many voted. It's "own M" if M is from their own
+// purchase.
+fn answer(shopper: Str, product: Str) -> (Text, Int) {
+  (reply, size) = (ask_size(shopper, product), size_or_doubt(shopper, product))
+  if not reply.contains("based_on") { return (size, reply.int_at("voters")) }
+
+  expect reply.text_at("based_on") == "own_purchase" and reply.json_at("why_not") == "null"
+  ("own {size}", reply.int_at("voters"))
+}
+
+test "a shopper with too few votes gets the size that they kept, and isn't one of the voters" {
+  with_pea(() => {
+    for product in ["coat", "red"] {
+      expect ask_size("bo", product).body
+        == `{"size":"L","why_not":null,"based_on":"own_purchase","voters":2,"votes":[`
+          + `{"size":"M","kept":0,"too_small":0,"too_large":0},`
+          + `{"size":"L","kept":2,"too_small":0,"too_large":0},`
+          + `{"size":"XL","kept":0,"too_small":0,"too_large":0}],"cut_id":"pea"}`
+    }
+
+    expect answer("ann", "shirt") == ("own M", 0)
+      and not ask_size("ann", "shirt").contains("cut_id")
+    expect ask_size("ann", "red").body
+      == `{"size":"L","why_not":null,"voters":3,"votes":[`
+        + `{"size":"M","kept":0,"too_small":0,"too_large":0},`
+        + `{"size":"L","kept":3,"too_small":0,"too_large":0},`
+        + `{"size":"XL","kept":0,"too_small":0,"too_large":0}],"cut_id":"pea"}`
+  })
+}
+
+test "a kept size leaves a cut with its product" {
+  with_pea(() => {
+    _ = list_cut("pea", [])
+    expect answer("bo", "red") == ("too_few_votes", 0)
+    expect answer("bo", "coat") == ("own L", 2)
+  })
+}
+
+test "the last goes by when it was bought, and then by which is largest" {
+  with_pea(() => {
+    now = Clock.now()
+    _ = buy("ed-coat", "ed", "coat", "M", days_ago: 59, now: now)
+    _ = buy("ed-red", "ed", "red", "XL", now: now)
+    expect answer("ed", "red") == ("own M", 0)
+    _ = buy("ed-coat", "ed", "coat", "M", now: now)
+    expect answer("ed", "red") == ("own XL", 0)
+  })
+}
+
+test "a gift wasn't kept, nor was a purchase that can still be returned" {
+  with_pea(() => {
+    _ = buy("ed-coat", "ed", "coat", "M", is_gift: true)
+    expect answer("ed", "coat") == ("too_few_votes", 0)
+    _ = buy("ed-coat", "ed", "coat", "M", window_days: 26_500)  // It closes in 2099.
+    expect answer("ed", "coat") == ("too_few_votes", 0)
+    _ = buy("ed-coat", "ed", "coat", "M")
+    expect answer("ed", "coat") == ("own M", 0)
+  })
+}
+
+test "a purchase that came back damaged or was canceled wasn't kept" {
+  with_pea(() => {
+    _ = buy("first", "ed", "coat", "M")
+    _ = buy("second", "ed", "coat", "L", days_ago: 59)
+    _ = send_back("second", "damaged")
+    expect answer("ed", "coat") == ("own M", 0)
+    _ = send_back("first", "canceled")
+    expect answer("ed", "coat") == ("too_few_votes", 0)
+  })
+}
+
+test "a kept size neither overrules the votes nor breaks their tie" {
+  with_pea(() => {
+    _ = buy("ann-coat", "ann", "coat", "M")
+    expect answer("ann", "coat") == ("L", 3)
+    for name in ["ed", "flo", "gus"] {
+      for product in ["shirt", "coat"] { _ = buy("{name}-{product}", name, product, "M") }
+    }
+
+    expect answer("ann", "coat") == ("no_agreement", 6)
+  })
+}

@@ -1,5 +1,6 @@
 // With too few votes, a shopper gets the size that they last kept.
-import server/scenarios
+import tasks
+import server/scenarios { becomes_true, day, move_clock }
 import ./shop { ask_size, buy, list_cut, send_back, size_or_doubt, with_pea }
 
 with scenarios
@@ -84,5 +85,84 @@ test "a kept size neither overrules the votes nor breaks their tie" {
     }
 
     expect answer("ann", "coat") == ("no_agreement", 6)
+  })
+}
+
+// Each has a reason, whether it was a gift, and the sizes whose return then withholds L.
+const against_l: List<(Text, Bool, List<Text>)> = [
+  ("too_tight", false, ["L", "XL"]),
+  ("too_loose", false, ["M", "L"]),
+  ("too_tight", true, ["L"]),
+  ("too_loose", true, []),
+]
+
+test "a return anywhere in the cut withholds a kept size as it would a winner, even an old return" {
+  (reason, is_gift, withholding) = against_l[each(0..4)]
+  (size, days_ago): (Text, Int) = (each("M", "L", "XL"), each(2, 90))
+  with_pea(() => {
+    _ = buy("bo-red", "bo", "red", size, days_ago, is_gift)
+    _ = send_back("bo-red", reason)
+    expect answer("bo", "coat")
+      == (if withholding.has(size) { "too_few_votes" } else { "own L" }, 2)
+  })
+}
+
+test "a product that isn't made in the last kept size gives no earlier one" {
+  with_pea(() => {
+    _ = buy("bo-red", "bo", "red", "XL", days_ago: 59)
+    expect answer("bo", "red") == ("own XL", 2)
+    expect answer("bo", "coat") == ("too_few_votes", 2)
+  })
+}
+
+test "a newer purchase takes over once its window closes" {
+  with_pea(() => {
+    _ = buy("bo-red", "bo", "red", "M", days_ago: 29)
+    move_clock(day - 1s)
+    expect answer("bo", "coat") == ("own L", 2)
+    move_clock(2s)
+    expect answer("bo", "coat") == ("own M", 2)
+  })
+}
+
+test "a microsecond later is later, however long ago, and whichever window closed last" {
+  now = each(Clock.now(), Moment.from_seconds(-62_167_219_200) + day * 60)  // That's the year 0.
+  with_pea(() => {
+    _ = buy("ed-coat", "ed", "coat", "M", now: now + 1us, window_days: 1)
+    _ = buy("ed-red", "ed", "red", "XL", now: now)
+    expect answer("ed", "red") == ("own M", 0)
+    _ = buy("ed-again", "ed", "red", "XL", now: now + 2us)
+    expect answer("ed", "red") == ("own XL", 0)
+  })
+}
+
+// A page that saw L both as kept and as returned would give no size.
+test "a page sees a late return wholly or not at all" {
+  with_pea(() => {
+    _ = buy("bo-red", "bo", "red", "XL", days_ago: 90)
+    (answers, status) = simulate(only: [], () => {
+      tasks.all(
+        () => tasks.map_index(2, _ => size_or_doubt("bo", "red")),
+        () => send_back("bo-coat", "too_small").status(),
+      )
+    })
+
+    expect status == 204 and answers.all(size => size == "L" or size == "XL")
+    expect answer("bo", "red") == ("own XL", 2)
+  })
+}
+
+test "whatever fails, a size isn't said to be kept once its return has been acknowledged" {
+  set_time_limit(5m)
+  with_pea(() => {
+    (sent, asked) = simulate(() => (send_back("bo-coat", "damaged"), ask_size("bo", "red")))
+    expect becomes_true(5m, () => ask_size("bo", "red").end is :status(200))
+    if sent.end is :status(204) {
+      if asked.end is :status(200) { expect asked.text_at("why_not") == "too_few_votes" }
+    } else {
+      expect send_back("bo-coat", "damaged").status() == 204
+    }
+
+    expect answer("bo", "red") == ("too_few_votes", 2)
   })
 }

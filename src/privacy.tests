@@ -60,6 +60,21 @@ test "a vote doesn't give away its purchase's id, its dates or the words of its 
   })
 }
 
+test "a shopper's own size doesn't give away its purchase's id, its dates or its color" {
+  set_time_limit(5m)
+  two_worlds.run(with_server, worlds => {
+    fill_shop(edit worlds, ["coat", "red"])
+    worlds.also_get(["/products/coat/recommendation?shopper_id=flo"])
+    _ = worlds.secretly_either(
+      owner: order_system(),
+      // A merchandiser's report counts each color's buyers.
+      outsiders: [storefront(), anonymous()],
+      () => buy("secret-1", "flo", "coat", "L", days_ago: 60),
+      () => buy("secret-2", "flo", "red", "L", days_ago: 90),
+    )
+  })
+}
+
 // The storefront isn't an outsider here, since it may ask for either shopper's size.
 test "a merchandiser can't tell who sent a product back" {
   set_time_limit(5m)

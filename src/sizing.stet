@@ -93,6 +93,7 @@ pub Recommendation is Json { writes_null = true }
 // `small_gifts` has the sizes that the shopper gave away and sent back as too small. A gift has no
 // say in the choice, but the shopper still isn't offered a size that they returned as too small.
 // `made_in` has the sizes of the one product that they're looking at, and has no say either.
+// `kept` only has a say if the votes are too few, and whatever withholds their winner withholds it.
 pub fn recommend(
   chart: [Tally],
   returned: [Returned],
@@ -107,7 +108,7 @@ pub fn recommend(
 
   // A gift, or a gap in the product's chart, can withhold the winning size, but can't lead to
   // another.
-  claim if result.size is some(size) {
+  claim if result.size is some(size) and result.based_on is none {
     any at in 0..chart.size { is_winner(chart, at, returned) and chart[at].size == size }
   }
 
@@ -115,8 +116,24 @@ pub fn recommend(
     if is_winner(chart, at, returned)
         and not small_gifts.has(chart[at].size)
         and made_in.has(chart[at].size) {
-      result.size == some(chart[at].size)
+      result.size == some(chart[at].size) and result.based_on is none
     }
+  }
+
+  // With too few votes, it's the size that the shopper last kept, or none.
+  claim if result.based_on is not none {
+    any at in 0..chart.size { is_fallback(chart, at, returned, small_gifts, made_in, kept) }
+  }
+
+  claim every at in 0..chart.size {
+    if is_fallback(chart, at, returned, small_gifts, made_in, kept) {
+      result.size == some(chart[at].size) and result.based_on == some(some(:own_purchase))
+    }
+  }
+
+  // The shopper is never told that they kept a size that they didn't.
+  claim if result.based_on is not none {
+    any own in kept { result.size == some(own.size) }
   }
 
   // The shopper is never sent a size that they already know won't fit.
@@ -143,15 +160,15 @@ pub fn recommend(
   // Nor one that they can't buy.
   claim if result.size is some(size) { made_in.has(size) }
 
-  // Nor one that hardly anyone kept, or that came back as often as it was kept.
-  claim if result.size is some(size) {
+  // The votes never give one that hardly anyone kept, or that came back as often as it was kept.
+  claim if result.size is some(size) and result.based_on is none {
     any tally in chart {
       tally.size == size and tally.kept >= 3 and tally.kept > tally.too_small + tally.too_large
     }
   }
 
   // Nor one that as many voters found too small, even in a larger size, or too large in a smaller.
-  claim if result.size is some(size) {
+  claim if result.size is some(size) and result.based_on is none {
     any at in 0..chart.size {
       chart[at].size == size and every larger in at..chart.size {
         every smaller in 0..at + 1 {
@@ -162,7 +179,7 @@ pub fn recommend(
   }
 
   // The reason for giving no size is the true one. In any other case it's `no_agreement`.
-  claim (result.why_not == some(:too_few_votes)) == every tally in chart { tally.kept < 3 }
+  claim (result.why_not == some(:too_few_votes)) == (is_thin(chart) and result.based_on is none)
   claim (result.why_not == some(:ruled_out))
     == (is_all_ruled_out(chart, returned) or any at in 0..chart.size {
       is_winner(chart, at, returned) and small_gifts.has(chart[at].size)
@@ -197,6 +214,20 @@ pub fn recommend(
   }
 
   Recommendation { size, why_not, voters, votes: chart }
+}
+
+// What the shopper kept never changes the votes, nor any answer but `too_few_votes`.
+pub proof fn keeping_only_fills_a_gap(
+  chart: [Tally],
+  returned: [Returned],
+  small_gifts: [Text],
+  made_in: [Text],
+  kept: [Kept],
+) {
+  spec before = recommend(chart, returned, small_gifts, made_in, [])
+  spec after = recommend(chart, returned, small_gifts, made_in, kept)
+  claim after.votes == before.votes and after.voters == before.voters
+  claim if before.why_not != some(:too_few_votes) { after == before }
 }
 
 // ## The rules, for the claims above
@@ -249,6 +280,36 @@ spec fn is_winner(chart: [Tally], at: Int, returned: [Returned]) -> Bool {
   0 <= at < chart.size and is_eligible(chart, at, returned) and every other in 0..chart.size {
     if other != at and is_eligible(chart, other, returned) { chart[other].kept < chart[at].kept }
   }
+}
+
+spec fn is_thin(chart: [Tally]) -> Bool {
+  every tally in chart { tally.kept < 3 }
+}
+
+// The shopper kept this size, and nothing that was bought later, or with it in a larger size.
+spec fn is_last_kept(chart: [Tally], at: Int, kept: [Kept]) -> Bool {
+  any own in kept {
+    own.size == chart[at].size and every other in kept {
+      other.purchased_at < own.purchased_at
+        or (other.purchased_at == own.purchased_at
+          and every larger in at + 1..chart.size { chart[larger].size != other.size })
+    }
+  }
+}
+
+spec fn is_fallback(
+  chart: [Tally],
+  at: Int,
+  returned: [Returned],
+  small_gifts: [Text],
+  made_in: [Text],
+  kept: [Kept],
+) -> Bool {
+  is_thin(chart)
+    and is_last_kept(chart, at, kept)
+    and may_fit(chart, at, returned)
+    and not small_gifts.has(chart[at].size)
+    and made_in.has(chart[at].size)
 }
 
 // The objections from the first `count` sizes are two sums of slices, as the code has it.

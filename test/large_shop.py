@@ -43,6 +43,11 @@ def largest_requests():
     pooled = timed("its page", lambda: ask_size("d" * 200, colors[0]))
     assert pooled == answer | {"cut_id": "x" * 200}, pooled
 
+    for n, (color, size) in enumerate(zip(cut["products"], sizes)):
+        buy(f"every{n}", "e" * 200, color, size)
+    own = timed("its page for one who kept every size", lambda: ask_size("e" * 200, colors[0]))
+    assert (own["size"], own["based_on"], own["voters"]) == (sizes[-1], "own_purchase", 0), own
+
 
 def racing_cuts():
     """In each round, 16 writes at once fight over three products and two cuts."""
@@ -167,8 +172,10 @@ def best_seller_in_colors():
 
 
 def huge_accounts():
-    """A firm buys its uniforms under one id, and the tills put every walk-in sale under another."""
+    """A firm buys its uniforms under one id, and the tills put every walk-in sale under another.
+    A hotel is the only buyer of its robe."""
     before = ask_size("1", "p1800")
+    call("merchandiser", "PUT", "/products/robe", {"name": "Robe", "brand": "Acme", "sizes": ["M", "L"]})
     psql("""
       insert into purchase
       select 'firm' || n, 'firm', case n when 0 then 'tee' else 'p1800' end, '1', false,
@@ -177,12 +184,18 @@ def huge_accounts():
       insert into purchase
       select 'till' || n, 'walk-in', 'p' || 1 + n % 1500, '2', false, '2020-01-01', '2020-01-31'
       from generate_series(1, 250000) n;
+      insert into purchase
+      select 'robe' || n, 'hotel', 'robe', case n when 1 then 'M' else 'L' end, false,
+        timestamptz '2020-01-01' - n * interval '1 minute', '2020-01-31'
+      from generate_series(1, 100000) n;
       vacuum analyze purchase;
     """)
     answer = timed("a page for a huge account", lambda: ask_size("walk-in", "jeans"))
     assert answer["size"] == "2", answer
     answer = timed("a product that was bought in bulk", lambda: ask_size("1", "p1800"))
     assert answer["voters"] == before["voters"] + 1, answer
+    answer = timed("a page for its only buyer, who kept 100,000", lambda: ask_size("hotel", "robe"))
+    assert (answer["size"], answer["based_on"], answer["voters"]) == ("M", "own_purchase", 0), answer
 
 
 with server():

@@ -51,6 +51,7 @@ def read_everything(shape):
         answer = quickly(f"{product} for {shopper} in {shape}", lambda: ask_size(shopper, product))
         is_buyer = (shopper, product) != ("big1", "jeans")
         assert (answer["size"], answer["voters"]) == ("M", buyers[product] - is_buyer), answer
+        assert "based_on" not in answer, answer
     quickly(f"the report in {shape}", lambda: call("merchandiser", "GET", "/reports/runs-small"))
 
 

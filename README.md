@@ -125,11 +125,24 @@ A **garment** is a whole cut, with the cut's chart, or a product that's in no cu
    fewer spoke against it than kept it.
 5. The shopper's own returns of this garment **rule out** every size that they speak against.
 6. Of the supported sizes that are left, the one that most voters kept wins.
+7. If no size has three keepers, the shopper gets the size that they **last kept** of this garment, in
+   any of its products. That goes by `purchased_at`, and of several bought at the same moment, it's the
+   largest on the garment's chart. It's withheld if their returns rule it out, it came back too small
+   as their gift, or this product isn't made in it, and no earlier size takes its place.
 
-Otherwise `size` is null, and `why_not` is `too_few_votes` if no size has three keepers, `ruled_out`
-if the shopper's own returns leave no supported size or the winner came back too small as their gift,
-`not_made` if the winner would be given but this product isn't made in it, or `no_agreement` if the
-votes tie or conflict. NOTES.md has the smaller rules.
+Only a size from step 7 comes with `"based_on": "own_purchase"`, so that the page can say "You kept
+this size before". The shopper still isn't one of the voters. Above, bo kept the coat in L, so for the
+red one he gets:
+
+    {"size":"L","why_not":null,"based_on":"own_purchase","voters":2,"votes":[
+      {"size":"M","kept":0,"too_small":0,"too_large":0},
+      {"size":"L","kept":2,"too_small":0,"too_large":0},
+      {"size":"XL","kept":0,"too_small":0,"too_large":0}],"cut_id":"pea"}
+
+If no step gives a size, `size` is null, and `why_not` is `too_few_votes` if no size has three keepers,
+`ruled_out` if the shopper's own returns leave no supported size or the winner came back too small as
+their gift, `not_made` if the winner would be given but this product isn't made in it, or
+`no_agreement` if the votes tie or conflict. NOTES.md has the smaller rules.
 
 A voter's return counts at once, as an early warning, while a keep waits for its window. So a burst of
 sales can change or withhold an answer for a while. If five kept M and three kept L, and then 50 buy M
@@ -145,26 +158,29 @@ and five return it as too small, the answer is L until their windows close.
 
 ## What's proved, and what's tested
 
-**Proved of the choice** (src/sizing.stet), for any counts of votes and any returns. The claims state
-steps 4 to 6 in their own terms, and share no helper or threshold with the code.
+**Proved of the choice** (src/sizing.stet), for any counts of votes, returns and kept purchases. The
+claims state steps 4 to 7 in their own terms, and share no helper or threshold with the code.
 - The size is never one that the shopper returned for its fit, nor a gift's that they returned as too
   small. Of those that they bought for themselves, it's larger than any that they returned as too
   small, and smaller than any that they returned as too large.
 - It's one of the sizes that the product is said to be made in. Reading those is only tested.
-- At least three voters kept it. Fewer spoke against it, counting every vote that it or a larger size
-  was too small, or that it or a smaller size was too large. Which of a voter's purchases is their
-  vote is only tested.
+- Unless it has `based_on`, at least three voters kept it, and fewer spoke against it, counting every
+  vote that it or a larger size was too small, or that it or a smaller size was too large. Which of a
+  voter's purchases is their vote is only tested.
 - If one supported size that isn't ruled out has more keepers than the others, that's the answer, and
-  otherwise there's none. A gift, or the product's not being made in it, can withhold that size, but
-  can't lead to another.
+  otherwise the votes give none. A gift, or the product's not being made in it, can withhold that size,
+  but can't lead to another.
+- A reply has `based_on` just when step 7 gives its size, which is then the last of those that the
+  shopper is said to have kept. Those change no answer but `too_few_votes`. Finding what the shopper
+  kept, and leaving it out when the votes are counted, are only tested.
 - `why_not` is as described above, the votes are passed on unchanged, and `voters` is their total.
 
 **Proved of the routes:**
-- The recommendation's handler returns that choice, made from the votes that it counted for this
-  shopper and product, and from a whole list of returns that it read for the same garment. It fails
-  if it can't read the returns, and never returns a size that it found among them as too small, nor
-  one that it didn't find the product to be made in. That the garment is the product's whole cut, that
-  the list is the shopper's own, and that their gifts are read too, are only tested.
+- The recommendation's handler returns that choice, made from the votes and the kept sizes that it read
+  for this shopper and product, and from a whole list of returns that it read for the same garment. It
+  fails if it can't read the returns, and never returns a size that it found among them as too small,
+  nor one that it didn't find the product to be made in. That the garment is the product's whole cut,
+  that the list is the shopper's own, and that their gifts are read too, are only tested.
 - Each of the three role checks lets in its own role and no other. Which role a token has, and which
   check a route asks for, are only tested.
 - The compiler checks that only the four PUT handlers write to the database, apart from migrations.
@@ -181,12 +197,15 @@ JSON that's sent, and they don't rule out a panic. Each statement is checked aga
 - That a product's chart matches its cut's. Both PUTs check it in a serializable transaction, and are
   raced in a simulation and on the built server. The database doesn't check another program's writes.
 - That a page sees its cut wholly before a change or wholly after it, even if it was waiting its turn.
-- That only counts are shown. src/privacy.tests plays a scene in two worlds, and finds that only the
-  order system can tell that a gift was kept or was too large, or what a voter's purchase had for its
-  id, dates and exact reason. Nor can a merchandiser tell who sent a product back. It doesn't compare
+- That only counts and the shopper's own size are shown. src/privacy.tests plays a scene in two worlds,
+  and finds that only the order system can tell that a gift was kept or was too large, or what a
+  voter's purchase had for its id, dates and exact reason. Nor can a merchandiser tell who sent a
+  product back, or the storefront which purchase a shopper's own size came from. It doesn't compare
   timing, or try dropping a size that only a gift was bought in, which gets 409 as for any purchase.
 - That a size stays withheld once its return as too small is acknowledged, through simulated crashes
   and lost calls, and while its gift flag is being corrected.
+- That a size isn't said to be kept once its purchase's return is acknowledged, through simulated
+  crashes and lost calls, and that a page sees a late return wholly or not at all.
 - All that's said of versions above. The highest stands when reports are shuffled, repeated and raced,
   and a corrected reason outlasts a late retry through simulated crashes and lost calls.
 - Every route against every role, retries, simultaneous writes, and the limits on sizes and pages.
@@ -202,4 +221,5 @@ without raising it. A product is in one cut at most.
 the garment's buyers. With two million purchases on four cores, a rarely bought product took 10 to
 20 ms, one with 200,000 buyers 1.7 to 3.5 s, and the report 1.1 s (test/large_shop.py, with
 `SHOPPERS=200000`). With its purchases dealt out among a cut's 200 colors, that best seller took 1.7 s
-where it had taken 1.6 s.
+where it had taken 1.6 s. In that shop, a rarely bought cut of 200 colors took about a second, or 10 to
+15 ms with Postgres's `jit` setting off.

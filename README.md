@@ -158,35 +158,31 @@ and five return it as too small, the answer is L until their windows close.
 
 ## What's proved, and what's tested
 
-**Proved of the choice** (src/sizing.stet), for any counts of votes, returns and kept purchases. The
-claims state steps 4 to 7 in their own terms, and share no helper or threshold with the code.
-- The size is never one that the shopper returned for its fit, nor a gift's that they returned as too
-  small. Of those that they bought for themselves, it's larger than any that they returned as too
-  small, and smaller than any that they returned as too large.
-- It's one of the sizes that the product is said to be made in. Reading those is only tested.
-- Unless it has `based_on`, at least three voters kept it, and fewer spoke against it, counting every
-  vote that it or a larger size was too small, or that it or a smaller size was too large. Which of a
-  voter's purchases is their vote is only tested.
-- If one supported size that isn't ruled out has more keepers than the others, that's the answer, and
-  otherwise the votes give none. A gift, or the product's not being made in it, can withhold that size,
-  but can't lead to another.
-- A reply has `based_on` just when step 7 gives its size, which is then the last of those that the
-  shopper is said to have kept. Those change no answer but `too_few_votes`. Finding what the shopper
-  kept, and leaving it out when the votes are counted, are only tested.
+**Proved of the choice** (steps 4 to 7, in src/sizing.stet). It's given the garment's chart, the votes,
+the sizes that the product is made in, and what the shopper kept and returned. These rules hold for
+whatever it's given. That it's given the right facts is only tested.
+- A shopper is never offered a size that they bought for themselves and returned for its fit. Nor are
+  they offered a smaller one if it was too small, or a larger one if it was too large.
+- They're never offered a size that came back too small as their gift, nor one that the product isn't
+  made in. Either can withhold a size, but can't lead to another.
+- A size from the votes was kept by at least three voters, and fewer spoke against it than kept it.
+- Of the supported sizes that aren't ruled out, the one with the most keepers wins. If there's a tie,
+  or none is left, the votes give no size.
+- A reply has `based_on` just when step 7 gives its size, which is then the one that the shopper last
+  kept. Step 7 changes no answer but `too_few_votes`.
 - `why_not` is as described above, the votes are passed on unchanged, and `voters` is their total.
 
+The claims for these share no helper or threshold with the code.
+
 **Proved of the routes:**
-- The recommendation's handler returns that choice, made from the votes and the kept sizes that it read
-  for this shopper and product, and from a whole list of returns that it read for the same garment. It
-  fails if it can't read the returns, and never returns a size that it found among them as too small,
-  nor one that it didn't find the product to be made in. That the garment is the product's whole cut,
-  that the list is the shopper's own, and that their gifts are read too, are only tested.
+- The recommendation's handler has the votes counted for this shopper and product, hands the count to
+  that choice, and returns the choice unchanged. It asks for returns of the garment that it counted.
 - Each of the three role checks lets in its own role and no other. Which role a token has, and which
   check a route asks for, are only tested.
 - The compiler checks that only the four PUT handlers write to the database, apart from migrations.
 
-**The proofs stop at the SQL.** They know nothing of what a statement finds or stores, nor of the
-JSON that's sent, and they don't rule out a panic. Each statement is checked against the schema.
+**The proofs leave out** the SQL, the code that runs it and turns its rows into those facts, and the
+JSON that's sent. They don't rule out a panic. Each statement is checked against the schema.
 
 **Only tested**, on a real Postgres:
 - Finding the shopper's returns and the comparable shoppers, what each reason means, the return
@@ -194,6 +190,10 @@ JSON that's sent, and they don't rule out a panic. Each statement is checked aga
   recommendation and the reports' lists are compared with plain models, on random histories that have
   windows of several lengths, corrections with and without versions, late returns, reordered charts,
   and products that join and leave cuts.
+- That the choice is given the whole garment's chart in order, the sizes that this product is made in,
+  and what this shopper kept and returned, including their gifts. What they kept is left out of the
+  votes.
+- That a page fails if the shopper's returns can't be read, rather than answer without them.
 - That a product's chart matches its cut's. Both PUTs check it in a serializable transaction, and are
   raced in a simulation and on the built server. The database doesn't check another program's writes.
 - That a page sees its cut wholly before a change or wholly after it, even if it was waiting its turn.

@@ -58,3 +58,75 @@ still offered the M that he kept.
 - Killing the server three times while it was writing. All 2,579 acknowledged returns were there.
 - With two million purchases: writes during rushes of up to 8,000 reports or 2,500 pages, other pages
   during a rush on a best seller, and a shopper with 300,000 purchases in 25,000 cuts (5 s at worst).
+
+## 2027-01-08, a second review, of 74459aa
+
+The code is the same as above. Two more bugs were found, and both are timeouts. No wrong size, wrong
+count, lost write or leak was found.
+
+### Bug 1: the report times out in a shop that began with one product
+
+**Input**, all by HTTP, on new tables in Postgres 15 from `stet run`:
+
+1. List `p0` in S, M and L, and put it in a cut of its own, `c0`. Send both PUTs 60 times, as a catalog
+   feed would that repeats itself. Wait 100 s.
+2. List `p1` to `p44`, each once, and each in a cut of its own.
+3. Record two million purchases in M, four for each shopper, of products drawn at random. Return each
+   shopper's first as `too_small`. Wait 75 s.
+4. Ask for `/reports/runs-small`.
+
+**Right answer:** all 45 products, in a second or two. README.md gives 1.1 s for two million purchases.
+
+**What it did:** 504 after 30 s, twice, and again after a restart of the server. It did the same after
+`analyze purchase`, which is what ended the first review's bug. Once `analyze product` was run by hand,
+it listed the 45 in 1.6 s. With the first million purchases it had taken 21 s.
+
+The cuts' report took 5.7 s there, and 3 s once its tables were analyzed. In two smaller shops that
+began with one cut, it took about 2 s when paged with `limit=1`, against 0.06 s with no limit.
+
+### Bug 2: a rush on a cut whose id is `lookups` holds up every product's page
+
+That id is allowed, though few shops would choose it.
+
+**Input:**
+
+1. Fill a shop with two million purchases, much as test/large_shop.py does, so that `jeans` has 200,000
+   buyers and `p1900` has few.
+2. Put `jeans` alone in the cut `lookups`.
+3. Have 100 callers keep asking for the jeans' page for 8 s. Half a second in, ask for `p1900`'s.
+
+**Right answer:** `p1900`'s page, at once. README.md says that a rush on one cut doesn't hold up the
+others' pages. With the cut named `denim`, the slowest of those pages took 48 ms.
+
+**What it did:** it took 24.6 s in one run, and got 503 after 25 s in another. With only eight callers,
+it took up to 2.2 s. Writes weren't held up.
+
+### For the owner to decide
+
+Each of these was seen, and follows from what README.md or NOTES.md says.
+
+1. **Should three keepers be enough when nearly everyone kept another size?** Of Ann's 103 voters, 100
+   kept the jeans in L and 3 in XS. She returns L as `too_long`, and is then offered XS.
+2. **Should an account that kept every size be comparable with everyone?** A till's account kept the
+   shirt in S, M and L, and the coat in M. It votes on the coat both for Ann, who wears M, and for Ed, who
+   wears S. So by the rules, three such accounts are enough to give a size.
+3. **Should Postgres's `jit` be off?** README.md names its cost for a cut of 200 colors, but a product in
+   no cut can pay it too. With two million purchases under ten tills' accounts, freshly analyzed, a coat
+   with 300 other buyers took 0.8 s, and 100 of its pages at once took 24 s. With `jit` off, they took
+   8 ms and 0.2 s.
+4. **Should `SQL_POOL` be at least 4?** With 1, 2 or 3, a purchase waited up to 2 s behind pages and
+   reports, though all were recorded. With 4 or 5, it took 6 ms at most.
+
+### What was tried, and held
+
+- Importing and resending 2,000 products and 400 cuts, 4, 16 and 64 at a time. None was refused.
+- Rushes whose callers hang up after 0.1 to 0.3 s, on pages and on the report, and rushes on 3 and on 23
+  best sellers and on unknown products. No write took over 0.5 s, and other pages took up to 5.3 s. In
+  the rush on 23, five of 716 pages got 504 at 30 s, rather than 503 at 25 s.
+- 67 random shops whose tables were analyzed before the catalog grew, which is how bug 1 was found.
+- Upgrading the data of a build from before versions, with three copies starting at once. That build,
+  still running, couldn't undo a numbered return. A dump and restore kept the versions.
+- Cutting the database's connections twice a second under 12 callers. All 7,400 acknowledged returns
+  were there, and none of those shoppers was then offered a size.
+- NUL and bad UTF-8 in a path and a query, a repeated `shopper_id`, misspelled fields, a body cut short,
+  a cursor cut short or from the other report, and sending a purchase back as GET shows it.

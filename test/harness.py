@@ -61,8 +61,10 @@ def psql(statements):
 
 
 @contextmanager
-def server(**postgres_settings):
+def server(schema=None, **postgres_settings):
     url = os.environ["DATABASE_URL"]
+    if schema:
+        url += ("&" if "?" in url else "?") + f"schema={schema}"
     if postgres_settings:
         options = " ".join(f"-c {name}={value}" for name, value in postgres_settings.items())
         url += ("&" if "?" in url else "?") + "options=" + quote(options)

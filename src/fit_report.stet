@@ -1,7 +1,8 @@
 // Shows merchandisers which products and cuts run small.
+import error
 import json { Json }
 import sql { Row }
-import server/db { Page }
+import server/db { Page, Tx }
 import server/http
 import server/owned
 import server/verbs { Verbs }
@@ -75,8 +76,20 @@ fn running_small(sales: sql.Rows<Sale>) -> sql.Rows<Totals> {
     """)
 }
 
-// Both reports wait in one queue, and list the worst first.
-const topic: Str = "the reports"
+// Both reports wait in one queue. Postgres may take a table for the one row that it once had, and a
+// nested loop would then go through the purchases again for each row that it has now. Its other
+// joins read each side once, however wrong its guess. No plan is kept, since the shop may grow.
+fn in_turn<R>(report: fn(edit Tx) -> R fails error.Error) -> R {
+  turns.run("the reports", () => {
+    db.snapshot(tx => {
+      _ = tx.one<Text>("""
+        select set_config('enable_nestloop', 'off', true)
+          || set_config('plan_cache_mode', 'force_custom_plan', true)
+        """)
+      report(edit tx)
+    })
+  })
+}
 
 fn list_running_small(caller: Merchandiser, paging: owned.Wanted<100>) -> Page<Fit> {
   totals = running_small("""
@@ -89,25 +102,32 @@ fn list_running_small(caller: Merchandiser, paging: owned.Wanted<100>) -> Page<F
     from {totals} totals join {access.products()} on product.id = subject
     """
 
-  turns.run(
-    topic,
-    () => db.page<Fit>(rows, "percent_too_small desc, product_id desc", paging.page()),
-  )
+  in_turn(tx => tx.page<Fit>(rows, "percent_too_small desc, product_id desc", paging.page()))
 }
 
 fn list_cuts_running_small(caller: Merchandiser, paging: owned.Wanted<100>) -> Page<CutFit> {
-  totals = running_small("""
-    select cut_id as subject, shopper_id, return_reason
-    from {access.evidence_for_report(caller)} join {access.members()} using (product_id)
-    """)
+  in_turn(tx => {
+    evidence = narrowed_to_cuts(edit tx, access.evidence_for_report(caller))
+    totals = running_small("""
+      select cut_id as subject, shopper_id, return_reason
+      from {evidence} join {access.members()} using (product_id)
+      """)
 
-  rows: sql.Rows<CutFit> = """
-    select subject as cut_id, name, buyers, too_small, too_large, percent_too_small
-    from {totals} totals join {access.cuts()} on cut.id = subject
-    """
+    rows: sql.Rows<CutFit> = """
+      select subject as cut_id, name, buyers, too_small, too_large, percent_too_small
+      from {totals} totals join {access.cuts()} on cut.id = subject
+      """
 
-  turns.run(
-    topic,
-    () => db.page<CutFit>(rows, "percent_too_small desc, cut_id desc", paging.page()),
-  )
+    tx.page<CutFit>(rows, "percent_too_small desc, cut_id desc", paging.page())
+  })
+}
+
+// A longer list takes about as long to plan as it could save.
+const max_named_products = 2_000
+
+// If few products are in cuts, naming them lets Postgres skip the others' purchases. It changes no
+// count, since the join drops those anyway.
+fn narrowed_to_cuts(edit tx: Tx, evidence: sql.Rows<Purchases>) -> sql.Rows<Purchases> {
+  ids = tx.all<Text>("select product_id from {access.members()} limit {max_named_products + 1}")
+  if ids.size > max_named_products { evidence } else { evidence.where("product_id = any({ids})") }
 }

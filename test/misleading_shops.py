@@ -6,8 +6,8 @@ PURCHASES sets the size of the large ones. README.md's timings are for 2,000,000
 import os
 
 from harness import put_cut
-from shops import (CATALOG, REPORTS, SIZES, autovacuum, compare_with_analyzed, list_products, new_shop,
-                   numbered, sell)
+from shops import (CATALOG, REPORTS, SIZES, autovacuum, best_of, compare_with_analyzed, list_products,
+                   new_shop, numbered, sell)
 
 PURCHASES = int(os.environ.get("PURCHASES", 400_000))
 
@@ -26,6 +26,24 @@ def began_with_one_product():
         assert len(reply["items"]) == (1 if "limit" in path else 45), reply
 
 
-for case in [began_with_one_product]:
+def began_with_one_cut():
+    """The cuts' report reads little while the cuts hold little, and misses nothing as they grow."""
+    products = numbered("p", 2_200)
+    list_products(products + ["socks"])
+    sell(PURCHASES, "'s' || n", "'socks'")
+    sell(5 * len(products), "'s' || n", "'p' || n / 5", "'too_small'")
+    put_cut("c0", SIZES, ["p0"])
+    autovacuum()
+    (_, for_cuts), (_, for_all) = best_of(20, REPORTS["cuts-run-small"]), best_of(2, REPORTS["runs-small"])
+    print(f"a small cut's report took {for_cuts:.3f} s, and all products' {for_all:.3f} s", flush=True)
+    assert for_cuts < for_all / 10
+
+    for count in 2_000, 2_001, 2_002, 2_200:
+        for start in range(0, count, 200):
+            put_cut(f"c{start}", SIZES, products[start:count][:200])
+        assert sum(cut["too_small"] for cut in REPORTS["cuts-run-small"]()["items"]) == 5 * count
+
+
+for case in began_with_one_product, began_with_one_cut:
     with new_shop():
         case()

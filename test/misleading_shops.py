@@ -4,10 +4,11 @@
 PURCHASES sets the size of the large ones. README.md's timings are for 2,000,000.
 """
 import os
+from functools import partial
 
-from harness import put_cut
+from harness import ask_size, put_cut
 from shops import (CATALOG, REPORTS, SIZES, autovacuum, best_of, compare_with_analyzed, list_products,
-                   new_shop, numbered, sell)
+                   new_shop, numbered, rush, sell, within)
 
 PURCHASES = int(os.environ.get("PURCHASES", 400_000))
 
@@ -44,6 +45,39 @@ def began_with_one_cut():
         assert sum(cut["too_small"] for cut in REPORTS["cuts-run-small"]()["items"]) == 5 * count
 
 
-for case in began_with_one_product, began_with_one_cut:
-    with new_shop():
+def beside_ten_tills():
+    list_products(numbered("p", 100) + ["shirt", "coat"])
+    for product in "shirt", "coat":
+        sell(300, "'s' || n", f"'{product}'")
+    page = partial(ask_size, "s1", "coat")
+    _, alone = best_of(20, page)
+    sell(PURCHASES, "'till' || n % 10", "'p' || floor(100 * random())")
+    autovacuum()
+
+    reply = within(2 * alone + 0.015, "the coat beside ten tills", page)
+    assert (reply["size"], reply["voters"]) == ("M", 299), reply
+    assert within(3, "100 of those at once", lambda: rush(100, page)) == [reply] * 100
+
+
+def rare_in_200_colors():
+    colors = numbered("color", 200)
+    list_products(numbered("p", 2_000) + colors + ["tee", "jeans", "plain"])
+    put_cut("colors", SIZES, colors)
+    sell(PURCHASES, "'s' || n / 10",
+         "case n % 10 when 0 then 'tee' when 1 then 'jeans' else 'p' || floor(2000 * random() ^ 3) end")
+    sell(40, "'s' || n", "'plain'")
+    sell(40, "'s' || n", "'color' || 5 * n")
+    autovacuum()
+
+    plain, color = partial(ask_size, "s1", "plain"), partial(ask_size, "s1", "color7")
+    reply, seconds = best_of(20, plain)
+    assert (reply["size"], reply["voters"]) == ("M", 39), reply
+    assert within(2 * seconds + 0.005, "a color's page", color) == reply | {"cut_id": "colors"}
+    _, seconds = best_of(2, lambda: rush(200, plain))
+    within(3 * seconds + 1, "200 of those at once", lambda: rush(200, color))
+
+
+for case in began_with_one_product, began_with_one_cut, beside_ten_tills, rare_in_200_colors:
+    # Postgres compiles the statements that it would by default with two million purchases.
+    with new_shop(jit_above_cost=PURCHASES // 20):
         case()

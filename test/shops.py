@@ -1,5 +1,6 @@
 """Builds shops in bulk and times their reads, for the scripts that test speed."""
 import time
+from concurrent.futures import ThreadPoolExecutor
 from contextlib import contextmanager
 from functools import partial
 
@@ -65,6 +66,24 @@ def best_of(tries, read):
         reply = read()
         times.append(time.monotonic() - start)
     return reply, min(times)
+
+
+def rush(count, read):
+    with ThreadPoolExecutor(count) as pool:
+        return list(pool.map(lambda _: read(), range(count)))
+
+
+def within(limit, what, read):
+    """Checks that a read can be done in that many seconds, and returns its reply. It tries for long
+    enough to outlast another script's rush."""
+    deadline = time.monotonic() + 20
+    reply, seconds = best_of(2, read)
+    while seconds >= limit and time.monotonic() < deadline:
+        reply, seconds = best_of(2, read)
+    what += f" took {seconds:.3f} s, and may take {limit:.3f} s"
+    print(what, flush=True)
+    assert seconds < limit, what
+    return reply
 
 
 def compare_with_analyzed(shop, reads):

@@ -135,6 +135,10 @@ pub fn garment_of(edit tx: Tx, product_id: Text) -> Garment {
   Garment { product_id, cut_id: first.cut_id, products: members.map(member => member.product_id) }
 }
 
+// In a subquery, the ids are hidden from the planner, so one plan serves every garment. As a list,
+// they would take longer to plan than a page takes to count.
+pub fn Garment.product_ids(self) -> sql.Fragment<Garment> { "(select {@products}::text[])::text[]" }
+
 // `is_made` says whether the one product comes in this size.
 pub data GarmentSize { label: Text, position: Int, is_made: Bool }
 pub GarmentSize is Row

@@ -1,6 +1,25 @@
-// The tables. Every statement in the program is checked against them.
+// The connection and the tables. Every statement in the program is checked against those.
+import settings
 import server/db
 import server/db_rules
+
+// Transactions behave as if they ran one at a time, across all copies of the server. So what a
+// handler has checked is still true when it commits.
+pub fn open(pool_size: Int) -> db.Database {
+  url = settings.postgres("DATABASE_URL") else fail settings.invalid("DATABASE_URL", "is required")
+  var opened = db.open(with_planner_settings(url), db.all_serializable())
+  opened.set_max_connections(pool_size)
+  opened
+}
+
+// With `jit`, Postgres compiles any statement that it guesses is long, at every run. That can take
+// a second, for a page that takes milliseconds.
+fn with_planner_settings(url: settings.Postgres) -> settings.Postgres {
+  // A pooler keeps no session's settings, so README.md has its operator put them on the role.
+  if url.options.has(("pgbouncer", "true")) { return url }
+
+  url.with_setting("jit", "off")
+}
 
 pub type Migrations {}
 

@@ -44,21 +44,19 @@ pub fn main() {
   host = settings.host("HOST") else "127.0.0.1"
   port = settings.port("PORT") else 8080
   tokens = access.tokens_from_env()
-  turn_limits = turns.limits_from_env()
+  pool_size = settings.int("SQL_POOL", min: 1) else 16
   http_config = http.Config { max_body: 65_536 }
 
   // Check the settings first, since a migration can't be undone.
   http_config.validate(host)
 
-  // Transactions behave as if they ran one at a time, across all copies of the server. So what a
-  // handler has checked is still true when it commits.
-  var opened = db.open_from_settings(db.all_serializable())
+  var opened = database.open(pool_size)
   opened.migrate<database.Migrations>()
 
   // The cores share the database's connections, so they share the slots and the lookups too.
   with Slots = SlotTable.new(),
       Questions = OpenQuestions.new(),
-      settings.Given = settings.give(turn_limits) {
+      settings.Given = settings.give(turns.limits_for(pool_size)) {
     cores.each(config.core_count(port), _ => {
       with Db = opened {
         http.serve(

@@ -2,6 +2,7 @@
 import server/scenarios {
   anonymous, becomes_true, checkpoint, kill, served_routes, set_peer, start,
 }
+import server/test_db
 import ./shop {
   ask_size, buy, client, delay_in_rush, list_cut, list_product, send_back, with_server,
 }
@@ -123,5 +124,14 @@ test "without its database the service says so, and doesn't call the evidence th
 
     set_peer("sql", :ok)
     expect becomes_true(1m, () => ask_size("ann", "coat").status() == 200)
+  })
+}
+
+test "the server runs with an address that says it's a pooler's, which takes no settings" {
+  with_server(() => {
+    start(["DATABASE_URL={test_db.url}&pgbouncer=true"])
+    expect list_product("coat").status() == 204
+    expect ask_size("ann", "coat").status() == 200
+    expect client("merchandiser").get("/reports/cuts-run-small").status() == 200
   })
 }

@@ -144,7 +144,7 @@ data SizeAndReason is Row { size: Text, return_reason: Reason }
 fn misfits(edit tx: Tx, purchases: sql.Rows<Purchases>, garment: Garment) -> List<Returned> {
   rows = tx.all<SizeAndReason>("""
     select distinct size, return_reason from {purchases}
-    where product_id in ({garment.products}) and return_reason is not null
+    where product_id = any({garment.product_ids()}) and return_reason is not null
     """)
 
   rows.filter_map(row => Returned { size: row.size, misfit: try row.return_reason.misfit })
@@ -162,12 +162,13 @@ fn outcomes_of(evidence: sql.Rows<Purchases>, garment: Garment) -> sql.Rows<Outc
   (too_small, too_large) = (Misfit.too_small.reasons(), Misfit.too_large.reasons())
   """
     select shopper_id, size, purchased_at, 'kept' as fit from {kept_among(evidence)}
-    where product_id in ({garment.products})
+    where product_id = any({garment.product_ids()})
     union all
     select shopper_id, size, purchased_at,
       case when return_reason = any({too_small}) then 'too_small' else 'too_large' end
     from {evidence}
-    where product_id in ({garment.products}) and return_reason = any({too_small + too_large})
+    where product_id = any({garment.product_ids()})
+      and return_reason = any({too_small + too_large})
     """
 }
 
@@ -204,7 +205,7 @@ fn comparable_votes(
   garment: Garment,
 ) -> sql.Rows<Outcome> {
   (kept, members) = (kept_among(evidence), access.members())
-  mine = kept.where("shopper_id = {shopper_id} and product_id not in ({garment.products})")
+  mine = kept.where("shopper_id = {shopper_id} and product_id <> all({garment.product_ids()})")
   """
     with vote as materialized (select * from {votes_on(evidence, garment)} vote),
     own as materialized (select distinct product_id, size from {mine}),
@@ -249,7 +250,7 @@ fn count_votes(
       select size, fit from {comparable_votes(evidence, shopper_id, garment)} vote),
     own as materialized (
       select size, max(purchased_at) as purchased_at from {kept_among(evidence)}
-      where shopper_id = {shopper_id} and product_id in ({garment.products}) group by size)
+      where shopper_id = {shopper_id} and product_id = any({garment.product_ids()}) group by size)
     select label as size, is_made,
       (select purchased_at from own where own.size = chart.label) as own_purchased_at,
       count(*) filter (where fit = 'kept') as kept,

@@ -8,11 +8,9 @@ pub const patience = 25s  // A request has 30 s in all.
 
 pub type Limits { per_topic: Int, total: Int }
 
-// SQL_POOL is the library's setting. Two of its connections never run a transaction, so leaving
-// four leaves two for writes.
-pub fn limits_from_env() -> Limits {
-  pool = settings.int("SQL_POOL", min: 1) else 16
-  Limits { per_topic: max(pool / 4, 1), total: max(pool - 4, 1) }
+// Two of the pool's connections never run a transaction, so leaving four leaves two for writes.
+pub fn limits_for(pool_size: Int) -> Limits {
+  Limits { per_topic: max(pool_size / 4, 1), total: max(pool_size - 4, 1) }
 }
 
 // A read waits among those on its own topic first, so that a best seller's queue isn't everyone's.

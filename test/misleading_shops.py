@@ -13,6 +13,17 @@ from shops import (CATALOG, REPORTS, SIZES, autovacuum, best_of, compare_with_an
 PURCHASES = int(os.environ.get("PURCHASES", 400_000))
 
 
+def began_with_one_account():
+    list_products(["socks", "shirt", "coat"])
+    sell(200_000, "'walk-in'", "'socks'")
+    autovacuum(["purchase"])
+    for product in "shirt", "coat":
+        sell(5_000, "'s' || n", f"'{product}'")
+
+    reply = within(0.5, "the coat, after one account's socks", partial(ask_size, "s1", "coat"))
+    assert (reply["size"], reply["voters"]) == ("M", 4_999), reply
+
+
 def began_with_one_product():
     list_products(["p0"])
     put_cut("c0", SIZES, ["p0"])
@@ -77,7 +88,8 @@ def rare_in_200_colors():
     within(3 * seconds + 1, "200 of those at once", lambda: rush(200, color))
 
 
-for case in began_with_one_product, began_with_one_cut, beside_ten_tills, rare_in_200_colors:
+for case in (began_with_one_account, began_with_one_product, began_with_one_cut, beside_ten_tills,
+             rare_in_200_colors):
     # Postgres compiles the statements that it would by default with two million purchases.
     with new_shop(jit_above_cost=PURCHASES // 20):
         case()

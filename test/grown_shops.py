@@ -4,7 +4,9 @@
 Each shop is analyzed as it begins, and is read until Postgres has settled on its plans. It then
 grows. Each read is compared with the same read once the statistics are fresh.
 """
-from harness import put_cut
+from functools import partial
+
+from harness import ask_size, put_cut
 from shops import REPORTS, SIZES, autovacuum, compare_with_analyzed, list_products, new_shop, numbered, sell
 
 PRODUCTS = 90
@@ -19,6 +21,8 @@ BEGINNINGS = {
     "only canceled orders": dict(count=2_000, shopper="'early' || n", product="'p0'", reason="'canceled'"),
     "only open windows": dict(count=2_000, shopper="'early' || n", product="'p0'", window_closes_at="'9000-01-01'"),
 }
+
+PAGES = {f"{product}'s page": partial(ask_size, "s1", product) for product in ["coat", "p0", "p3"]}
 
 
 def grow():
@@ -37,9 +41,8 @@ for beginning, sales in BEGINNINGS.items():
         put_cut("c0", SIZES, ["p0"])
         sell(**sales)
         autovacuum()
-        for _ in range(10):
-            for read in REPORTS.values():
-                read()
+        for read in [*REPORTS.values()] * 10 + [PAGES["p0's page"]] * 30:
+            read()
 
         grow()
-        compare_with_analyzed(f"{beginning} at first", REPORTS)
+        compare_with_analyzed(f"{beginning} at first", PAGES | REPORTS)

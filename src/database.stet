@@ -12,13 +12,19 @@ pub fn open(pool_size: Int) -> db.Database {
   opened
 }
 
-// With `jit`, Postgres compiles any statement that it guesses is long, at every run. That can take
-// a second, for a page that takes milliseconds.
+// Postgres plans from statistics that may be stale or lopsided, and keeps a plan while tables grow.
+// - With `jit`, it compiles any statement that it guesses is long, at every run. That can take a
+//   second, for a page that takes milliseconds.
+// - It scans a table that it thinks is small, though every request finds its rows by a key. The
+//   reports are the exception, and turn scans back on, as a migration that reads a table should.
 fn with_planner_settings(url: settings.Postgres) -> settings.Postgres {
   // A pooler keeps no session's settings, so README.md has its operator put them on the role.
   if url.options.has(("pgbouncer", "true")) { return url }
 
-  url.with_setting("jit", "off")
+  url
+    .with_setting("jit", "off")
+    .with_setting("enable_seqscan", "off")
+    .with_setting("enable_bitmapscan", "off")
 }
 
 pub type Migrations {}

@@ -84,6 +84,8 @@ fn in_turn<R>(report: fn(edit Tx) -> R fails error.Error) -> R {
     db.snapshot(tx => {
       _ = tx.one<Text>("""
         select set_config('enable_nestloop', 'off', true)
+          || set_config('enable_seqscan', 'on', true)
+          || set_config('enable_bitmapscan', 'on', true)
           || set_config('plan_cache_mode', 'force_custom_plan', true)
         """)
       report(edit tx)

@@ -1,5 +1,10 @@
 // The product page's route. The database finds the comparable shoppers and counts their votes, so
 // that only a row for each size is read however many there are. sizing.stet then decides.
+//
+// A search by shopper or by product alone is written `key between x and x order by key`, where x is
+// another row's column. Postgres takes that for a narrow range whatever its statistics say, and so
+// uses the index that begins with the key. With `key = x`, if one value has had every purchase, it
+// finds it as cheap to read all of the other index, and may do that for each buyer.
 import error
 import format
 import json { Json }
@@ -150,8 +155,10 @@ fn misfits(edit tx: Tx, purchases: sql.Rows<Purchases>, garment: Garment) -> Lis
   rows.filter_map(row => Returned { size: row.size, misfit: try row.return_reason.misfit })
 }
 
+const is_kept: Sql = "(return_reason is null and window_closes_at < now())"
+
 fn kept_among(purchases: sql.Rows<Purchases>) -> sql.Rows<Purchases> {
-  purchases.where("return_reason is null and window_closes_at < now()")
+  purchases.where("{is_kept}")
 }
 
 // `fit` is kept, too_small or too_large.
@@ -161,14 +168,14 @@ data Outcome is Row { shopper_id: Text, size: Text, purchased_at: Moment, fit: T
 fn outcomes_of(evidence: sql.Rows<Purchases>, garment: Garment) -> sql.Rows<Outcome> {
   (too_small, too_large) = (Misfit.too_small.reasons(), Misfit.too_large.reasons())
   """
-    select shopper_id, size, purchased_at, 'kept' as fit from {kept_among(evidence)}
-    where product_id = any({garment.product_ids()})
-    union all
-    select shopper_id, size, purchased_at,
-      case when return_reason = any({too_small}) then 'too_small' else 'too_large' end
-    from {evidence}
-    where product_id = any({garment.product_ids()})
-      and return_reason = any({too_small + too_large})
+    select outcome.* from unnest({garment.product_ids()}) as wanted (id), lateral (
+      select shopper_id, size, purchased_at,
+        case when {is_kept} then 'kept'
+          when return_reason = any({too_small}) then 'too_small' else 'too_large' end as fit
+      from {evidence}
+      where product_id between wanted.id and wanted.id
+        and ({is_kept} or return_reason = any({too_small + too_large}))
+      order by product_id) outcome
     """
 }
 
@@ -205,10 +212,13 @@ fn comparable_votes(
   garment: Garment,
 ) -> sql.Rows<Outcome> {
   (kept, members) = (kept_among(evidence), access.members())
-  mine = kept.where("shopper_id = {shopper_id} and product_id <> all({garment.product_ids()})")
   """
     with vote as materialized (select * from {votes_on(evidence, garment)} vote),
-    own as materialized (select distinct product_id, size from {mine}),
+    history as materialized (
+      select distinct product_id, size from unnest(array[{shopper_id}]) as asker (id), lateral (
+        select product_id, size from {kept}
+        where shopper_id between asker.id and asker.id order by shopper_id) mine),
+    own as materialized (select * from history where product_id <> all({garment.product_ids()})),
     own_cut as (
       select distinct (select cut_id from {members} where product_id = own.product_id) from own),
     pooled as materialized (
@@ -229,7 +239,8 @@ fn comparable_votes(
         > count(distinct garment)
       from (
         select coalesce((select aliases from pooled) ->> product_id, product_id) as garment, size
-        from {kept} where shopper_id = vote.shopper_id) theirs
+        from {kept} where shopper_id between vote.shopper_id and vote.shopper_id
+        order by shopper_id) theirs
       where (select wardrobe from shopper) ? garment)
     """
 }
@@ -246,18 +257,19 @@ fn count_votes(
   claim if succeeds { result.garment == garment }
 
   rows = tx.all<CountedSize>("""
-    with vote as materialized (
-      select size, fit from {comparable_votes(evidence, shopper_id, garment)} vote),
+    with tally as materialized (
+      select size, count(*) filter (where fit = 'kept') as kept,
+        count(*) filter (where fit = 'too_small') as too_small,
+        count(*) filter (where fit = 'too_large') as too_large
+      from {comparable_votes(evidence, shopper_id, garment)} vote group by size),
     own as materialized (
       select size, max(purchased_at) as purchased_at from {kept_among(evidence)}
       where shopper_id = {shopper_id} and product_id = any({garment.product_ids()}) group by size)
     select label as size, is_made,
       (select purchased_at from own where own.size = chart.label) as own_purchased_at,
-      count(*) filter (where fit = 'kept') as kept,
-      count(*) filter (where fit = 'too_small') as too_small,
-      count(*) filter (where fit = 'too_large') as too_large
-    from {garment.sizes()} chart left join vote on vote.size = label
-    group by label, position, is_made order by position
+      coalesce(kept, 0) as kept, coalesce(too_small, 0) as too_small,
+      coalesce(too_large, 0) as too_large
+    from {garment.sizes()} chart left join tally on tally.size = label order by position
     """)
 
   made_in = rows.filter(row => row.is_made).map(row => row.tally.size)

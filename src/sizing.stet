@@ -178,6 +178,15 @@ pub fn recommend(
     }
   }
 
+  // Nor one with under a tenth of another supported size's keepers, whatever the shopper sent back.
+  claim if result.size is some(size) and result.based_on is none {
+    any tally in chart {
+      tally.size == size and every other in 0..chart.size {
+        if has_backing(chart, other) { 10 * tally.kept >= chart[other].kept }
+      }
+    }
+  }
+
   // The reason for giving no size is the true one. In any other case it's `no_agreement`.
   claim (result.why_not == some(:too_few_votes)) == (is_thin(chart) and result.based_on is none)
   claim (result.why_not == some(:ruled_out))

@@ -35,6 +35,8 @@
 13. If the page says that I kept a size before, I did: I bought it for myself, its window has closed,
     and that purchase wasn't returned.
 14. What I kept of a garment never changes its votes, nor a size that they give me.
+15. Whatever I've sent back, the votes never give me a size with fewer than a tenth as many keepers as
+    another supported size.
 
 ## Other rules
 

@@ -124,7 +124,9 @@ A **garment** is a whole cut, with the cut's chart, or a product that's in no cu
    that size and the larger ones. A size is **supported** if at least three voters kept it, and
    fewer spoke against it than kept it.
 5. The shopper's own returns of this garment **rule out** every size that they speak against.
-6. Of the supported sizes that are left, the one that most voters kept wins.
+6. Of the supported sizes that are left, the one that most voters kept wins. It's withheld unless it
+   has at least **a tenth** as many keepers as each supported size, including those that were ruled
+   out, and no other size takes its place.
 7. If no size has three keepers, the shopper gets the size that they **last kept** of this garment, in
    any of its products. That goes by `purchased_at`, and of several bought at the same moment, it's the
    largest on the garment's chart. It's withheld if their returns rule it out, it came back too small
@@ -140,9 +142,9 @@ red one he gets:
       {"size":"XL","kept":0,"too_small":0,"too_large":0}],"cut_id":"pea"}
 
 If no step gives a size, `size` is null, and `why_not` is `too_few_votes` if no size has three keepers,
-`ruled_out` if the shopper's own returns leave no supported size or the winner came back too small as
-their gift, `not_made` if the winner would be given but this product isn't made in it, or
-`no_agreement` if the votes tie or conflict. NOTES.md has the smaller rules.
+`ruled_out` if the shopper's own returns leave no supported size, or the winner lacks that tenth or came
+back too small as their gift, `not_made` if the winner would be given but this product isn't made in it,
+or `no_agreement` if the votes tie or conflict. NOTES.md has the smaller rules.
 
 A voter's return counts at once, as an early warning, while a keep waits for its window. So a burst of
 sales can change or withhold an answer for a while. If five kept M and three kept L, and then 50 buy M
@@ -166,6 +168,7 @@ whatever it's given. That it's given the right facts is only tested.
 - They're never offered a size that came back too small as their gift, nor one that the product isn't
   made in. Either can withhold a size, but can't lead to another.
 - A size from the votes was kept by at least three voters, and fewer spoke against it than kept it.
+- Whatever the shopper sent back, it has at least a tenth as many keepers as each supported size.
 - Of the supported sizes that aren't ruled out, the one with the most keepers wins. If there's a tie,
   or none is left, the votes give no size.
 - A reply has `based_on` just when step 7 gives its size, which is then the one that the shopper last

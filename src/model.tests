@@ -111,7 +111,8 @@ fn answer_for(chart: [Text], votes: [Sale], own: [Sale], made_in: [Text]) -> Ans
     else return Answer { ..counted, why_not: "no_agreement" }
 
   is_withheld = own.any(sale => sale.was_small() and sale.size == best)
-  if is_withheld {
+  is_rare = backed.any(size => 10 * keepers(votes, best) < keepers(votes, size))
+  if is_withheld or is_rare {
     Answer { ..counted, why_not: "ruled_out" }
   } else if not made_in.has(best) {
     Answer { ..counted, why_not: "not_made" }

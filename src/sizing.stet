@@ -5,6 +5,7 @@ import sql { Row }
 import ./returns { Misfit }
 
 const min_keepers = 3
+const max_lead = 10  // No supported size may have over this many times the winner's keepers.
 
 // How many voters kept this size, and how many sent it back for its fit.
 pub data Tally { size: Text, kept: Size, too_small: Size, too_large: Size }
@@ -49,17 +50,26 @@ fn is_candidate(chart: [Tally], at: Size, returned: [Returned]) -> Bool {
   is_supported(chart, at) and not is_ruled_out(chart, at, returned)
 }
 
+// Sizes that the shopper's returns rule out count here too.
+fn is_outnumbered(chart: [Tally], at: Size) -> Bool {
+  sizes = List.filled_by(chart.size, other => other)
+  sizes.any(other => is_supported(chart, other) and chart[other].kept > max_lead * chart[at].kept)
+}
+
 pub fn choose(chart: [Tally], returned: [Returned]) -> Choice {
-  claim if result is :size_at(at) { is_winner(chart, at, returned) }
+  claim if result is :size_at(at) { is_winner(chart, at, returned) and has_a_tenth(chart, at) }
   claim every at in 0..chart.size {
-    if is_winner(chart, at, returned) { result == :size_at(at) }
+    if is_winner(chart, at, returned) {
+      if has_a_tenth(chart, at) { result == :size_at(at) } else { result == :withheld(:ruled_out) }
+    }
   }
 
   sizes = List.filled_by(chart.size, at => at)
   candidates = sizes.filter(at => is_candidate(chart, at, returned))
   if candidates.max_by(at => chart[at].kept) is some(best) {
     is_tied = candidates.any(at => at != best and chart[at].kept == chart[best].kept)
-    return if is_tied { :withheld(:no_agreement) } else { :size_at(best) }
+    if is_tied { return :withheld(:no_agreement) }
+    return if is_outnumbered(chart, best) { :withheld(:ruled_out) } else { :size_at(best) }
   }
 
   if sizes.any(at => is_supported(chart, at)) { return :withheld(:ruled_out) }
@@ -114,6 +124,7 @@ pub fn recommend(
 
   claim every at in 0..chart.size {
     if is_winner(chart, at, returned)
+        and has_a_tenth(chart, at)
         and not small_gifts.has(chart[at].size)
         and made_in.has(chart[at].size) {
       result.size == some(chart[at].size) and result.based_on is none
@@ -191,11 +202,13 @@ pub fn recommend(
   claim (result.why_not == some(:too_few_votes)) == (is_thin(chart) and result.based_on is none)
   claim (result.why_not == some(:ruled_out))
     == (is_all_ruled_out(chart, returned) or any at in 0..chart.size {
-      is_winner(chart, at, returned) and small_gifts.has(chart[at].size)
+      is_winner(chart, at, returned)
+        and (not has_a_tenth(chart, at) or small_gifts.has(chart[at].size))
     })
 
   claim (result.why_not == some(:not_made)) == any at in 0..chart.size {
     is_winner(chart, at, returned)
+      and has_a_tenth(chart, at)
       and not small_gifts.has(chart[at].size)
       and not made_in.has(chart[at].size)
   }
@@ -288,6 +301,12 @@ spec fn is_all_ruled_out(chart: [Tally], returned: [Returned]) -> Bool {
 spec fn is_winner(chart: [Tally], at: Int, returned: [Returned]) -> Bool {
   0 <= at < chart.size and is_eligible(chart, at, returned) and every other in 0..chart.size {
     if other != at and is_eligible(chart, other, returned) { chart[other].kept < chart[at].kept }
+  }
+}
+
+spec fn has_a_tenth(chart: [Tally], at: Int) -> Bool {
+  every other in 0..chart.size {
+    if has_backing(chart, other) { 10 * chart[at].kept >= chart[other].kept }
   }
 }
 

@@ -52,6 +52,17 @@ test "the shopper's own return rules out that size and those beyond it" {
   expect answer(chart_of([3, 9, 5]), [small, large]) == "ruled_out"
 }
 
+test "the winner needs a tenth of each supported size's keepers, and not of their total" {
+  small = [Returned { size: "M", misfit: :too_small }]
+  expect answer(chart_of([40, 40, 4]), small) == "L"
+  expect answer(chart_of([41, 40, 4]), small) == "ruled_out"
+  expect answer(chart_of([40, 41, 4]), small, made_in: ["M"]) == "ruled_out"
+
+  // The size with the most keepers isn't supported here, so it's the next that counts.
+  expect answer(chart_of([99, 40, 4], too_small: [99, 0, 0]), small) == "L"
+  expect answer(chart_of([99, 41, 4], too_small: [99, 0, 0]), small) == "ruled_out"
+}
+
 test "a gift that was too small withholds its size, and leads to no other" {
   expect answer(chart_of([3, 9, 5]), small_gifts: ["M"]) == "ruled_out"
   expect answer(chart_of([3, 9, 5]), small_gifts: ["L"]) == "M"

@@ -139,6 +139,21 @@ test "a rush that's spread over a cut's products holds up no write, and no other
   })
 }
 
+test "a rush on a cut holds up no other page, whatever the cut's id is" {
+  set_time_limit(5m)
+  id = each("denim", "lookups")
+  with_pea(() => {
+    _ = list_product("jeans", ["M"])
+    expect list_cut(id, ["jeans"]).status() == 204
+    delay = delay_in_rush(storefront(), ["/products/jeans/recommendation?shopper_id=ann"], () => {
+      wait(1s)  // By then, the rush has found its cut and is in that queue.
+      ask_size("ann", "shirt")
+    })
+
+    expect delay < 500ms
+  })
+}
+
 test "a page with a bad id spoils no other page's lookup" {
   with_pea(() => {
     set_peer("sql", :slow(100ms))

@@ -4,6 +4,7 @@
 PURCHASES sets the size of the large ones. README.md's timings are for 2,000,000.
 """
 import os
+from concurrent.futures import ThreadPoolExecutor, as_completed
 from functools import partial
 
 from harness import ask_size, put_cut
@@ -86,6 +87,15 @@ def rare_in_200_colors():
     assert within(2 * seconds + 0.005, "a color's page", color) == reply | {"cut_id": "colors"}
     _, seconds = best_of(2, lambda: rush(200, plain))
     within(3 * seconds + 1, "200 of those at once", lambda: rush(200, color))
+
+    # A rush on the best seller leaves that page alone, though a queue of the server's has this name.
+    put_cut("lookups", SIZES, ["jeans"])
+    with ThreadPoolExecutor(24) as pool:
+        pages = [pool.submit(ask_size, "s1", "jeans") for _ in range(24)]
+        next(as_completed(pages))
+        assert plain() == reply
+        assert sum(page.done() for page in pages) <= 12
+        assert all(page.result()["size"] == "M" for page in pages)
 
 
 for case in (began_with_one_account, began_with_one_product, began_with_one_cut, beside_ten_tills,

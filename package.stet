@@ -9,3 +9,6 @@ limits src/main.stet
   only src/access may use server/tables
   only src/orders may use src/access.purchases
   nobody may use db.unchecked
+
+  // One file names the queues.
+  only src/turns may use slots.run_when_free

@@ -79,8 +79,8 @@ fn running_small(sales: sql.Rows<Sale>) -> sql.Rows<Totals> {
 // Both reports wait in one queue. Postgres may take a table for the one row that it once had, and a
 // nested loop would then go through the purchases again for each row that it has now. Its other
 // joins read each side once, however wrong its guess. No plan is kept, since the shop may grow.
-fn in_turn<R>(report: fn(edit Tx) -> R fails error.Error) -> R {
-  turns.run("the reports", () => {
+fn in_turn<R: Owned>(report: fn(edit Tx) -> R fails error.Error) -> R {
+  turns.run(:reports, () => {
     db.snapshot(tx => {
       _ = tx.one<Text>("""
         select set_config('enable_nestloop', 'off', true)

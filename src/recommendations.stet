@@ -130,7 +130,7 @@ fn count_in_turn(
       and count_votes(_, _, shopper_id, result.garment) returned result
   }
 
-  topic = if lookup.cut_id is some(id) { "cut {id}" } else { "product {product_id}" }
+  topic: turns.Queue = if lookup.cut_id is some(id) { :cut(id) } else { :product(product_id) }
   turns.run(topic, spent: lookup.took, () => {
     // A product that's in no cut spends its turn on one statement.
     if lookup.cut_id is none {

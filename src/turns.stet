@@ -13,17 +13,41 @@ pub fn limits_for(pool_size: Int) -> Limits {
   Limits { per_topic: max(pool_size / 4, 1), total: max(pool_size - 4, 1) }
 }
 
-// A read waits among those on its own topic first, so that a best seller's queue isn't everyone's.
-// `spent` is how long it took to find its topic.
-pub fn run<R>(topic: Str, spent: Duration = 0s, slow_read: fn() -> R fails error.Error) -> R {
-  limits = settings.Given<Limits>.get()
-  left = max(patience - spent, 0s)
-  in_slot(topic, limits.per_topic, left, () => {
-    in_slot("slow reads", limits.total, left, slow_read)
-  })
+pub type Queue = lookups | slow_reads | reports | cut(Text) | product(Text)
+
+fn Queue.key(self) -> Text {
+  match self {
+    :lookups => "cut lookups"
+    :slow_reads => "slow reads"
+    :reports => "the reports"
+    :cut(id) => "cut " + id
+    :product(id) => "product " + id
+  }
 }
 
-pub fn in_slot<R>(key: Str, count: Int, timeout: Duration, work: fn() -> R fails error.Error) -> R {
-  slots.run_when_free(key, () => count, timeout, work)
+// Whatever a garment's id is, its queue's slots are its own.
+pub proof fn no_two_queues_share_a_key(one: Queue, other: Queue) {
+  claim if one != other { one.key() != other.key() }
+}
+
+// A read waits among those on its own topic first, so that a best seller's queue isn't everyone's.
+// `spent` is how long it took to find its topic.
+pub fn run<R: Owned>(
+  topic: Queue,
+  spent: Duration = 0s,
+  slow_read: fn() -> R fails error.Error,
+) -> R {
+  limits = settings.Given<Limits>.get()
+  left = max(patience - spent, 0s)
+  in_slot(topic, limits.per_topic, left, () => in_slot(:slow_reads, limits.total, left, slow_read))
+}
+
+pub fn in_slot<R>(
+  queue: Queue,
+  count: Int,
+  timeout: Duration,
+  work: fn() -> R fails error.Error,
+) -> R {
+  slots.run_when_free(queue.key(), () => count, timeout, work)
     else fail error.unavailable("Too many slow reads are waiting.", code: "busy")
 }

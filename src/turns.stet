@@ -17,7 +17,7 @@ pub type Queue = lookups | slow_reads | reports | cut(Text) | product(Text)
 
 fn Queue.key(self) -> Text {
   match self {
-    :lookups => "cut lookups"
+    :lookups => "lookups"
     :slow_reads => "slow reads"
     :reports => "the reports"
     :cut(id) => "cut " + id

@@ -77,6 +77,20 @@ test "no rush of slow reads holds up a write, whether it's for one product or ma
   })
 }
 
+test "four connections are enough to keep a write clear of slow reads" {
+  (role, path): (Text, Text) = each(
+    ("storefront", "/products/coat/recommendation?shopper_id=ann"),
+    ("merchandiser", "/reports/cuts-run-small"),
+  )
+
+  with_server(() => {
+    start(["SQL_POOL=4"])
+    _ = list_product("coat")
+    expect delay_in_rush(client(role), [path], () => buy("1", "ann", "coat", "M"), count: 40)
+      < 500ms
+  })
+}
+
 test "a token that's in several settings has only the first of its roles" {
   with_server(() => {
     start([

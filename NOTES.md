@@ -2,12 +2,7 @@
 
 ## Open questions about the spec
 
-- What should a shopper get if the size that they last kept can't be offered? The ticket gives it
-  without exception, but rules 1 and 11 forbid one that their returns say is too small, or that this
-  product isn't made in. For now they get `too_few_votes`, and not `ruled_out`, `not_made` or a size
-  that they kept earlier.
-- Should their own return as too large withhold the size that they last kept too? For now it does, as
-  it would a size from the votes, even if they kept that size afterwards.
+None.
 
 ## Rules that must always hold
 
@@ -37,6 +32,9 @@
 14. What I kept of a garment never changes its votes, nor a size that they give me.
 15. Whatever I've sent back, the votes never give me a size with fewer than a tenth as many keepers as
     another supported size.
+16. However my shop's catalog and history grew, pages and reports answer in about the time that they
+    would in any shop with the same purchases.
+17. A rush on one garment doesn't hold up the others' pages, whatever its id is.
 
 ## Other rules
 
@@ -61,6 +59,8 @@
   that size came back both ways, it's a vote for too small. If it was only too large, the vote is for
   the smallest of them that was too large.
 - Voters' returns don't count against the size that a shopper falls back on, however many there are.
+- If the size that a shopper last kept can't be offered, they get `too_few_votes`, and not `ruled_out`
+  or `not_made`. Their own return as too large withholds it too.
 - A shopper whom the service has never heard of gets `too_few_votes`, and not an error.
 - The storefront is trusted with small counts. It gets the votes even when there are too few for a
   size, though it could work out a voter by asking about several shoppers, and `ruled_out` tells it

@@ -157,6 +157,13 @@ and five return it as too small, the answer is L until their windows close.
 - An id in a path, which is a product's, a cut's or a purchase's, has no slashes. Even %2F gets 400.
 - Counts are exact and fresh, with no sample and no old answer. So four cores give about two answers
   a second for a product with 200,000 buyers, and a request that waits too long gets 503.
+- A shopper's id must be one person's. A till's shared account has kept every size, so it can vote for
+  anyone.
+- Writes stay clear of slow reads only if `SQL_POOL`, the number of connections, is at least 4. It's 16
+  by default.
+- Postgres needs no tuning, since the server turns off `jit`, `enable_seqscan` and `enable_bitmapscan`
+  for its own sessions. A pooler in transaction mode doesn't take those settings. Behind one, put
+  `pgbouncer=true` in `DATABASE_URL`, and run `alter role … set jit = off`, and the same for the others.
 
 ## What's proved, and what's tested
 
@@ -183,6 +190,8 @@ The claims for these share no helper or threshold with the code.
 - Each of the three role checks lets in its own role and no other. Which role a token has, and which
   check a route asks for, are only tested.
 - The compiler checks that only the four PUT handlers write to the database, apart from migrations.
+- Whatever their ids, no two garments' queues have the same key, and none has the key of one of the
+  server's own. That a page waits in the right queue, and how long, are only tested.
 
 **The proofs leave out** the SQL, the code that runs it and turns its rows into those facts, and the
 JSON that's sent. They don't rule out a panic. Each statement is checked against the schema.
@@ -214,6 +223,8 @@ JSON that's sent. They don't rule out a panic. Each statement is checked against
 - Every route against every role, retries, simultaneous writes, and the limits on sizes and pages.
 - That a rush of pages or reports doesn't hold up the writes, nor a rush on one product or one cut the
   others' pages, and that reads stay quick when a few accounts have most of the purchases.
+- That pages and reports take about as long in a shop that has outgrown Postgres's statistics as with
+  fresh ones, and that neither strangers' purchases nor a garment's colors slow its page.
 
 **Checked at run time**, by the database: a purchase is stored once, its size stays in the chart, its
 window doesn't close before it was made, and no update takes its return back. Once a purchase or a
@@ -221,8 +232,15 @@ return has a version, no update lowers or removes that, or changes the gift flag
 without raising it. A product is in one cut at most.
 
 **Speed.** Answers are computed afresh, in a time that grows with the histories of the shopper and of
-the garment's buyers. With two million purchases on four cores, a rarely bought product took 10 to
-20 ms, one with 200,000 buyers 1.7 to 3.5 s, and the report 1.1 s (test/large_shop.py, with
-`SHOPPERS=200000`). With its purchases dealt out among a cut's 200 colors, that best seller took 1.7 s
-where it had taken 1.6 s. In that shop, a rarely bought cut of 200 colors took about a second, or 10 to
-15 ms with Postgres's `jit` setting off.
+the garment's buyers. These are for two million purchases on four cores, with Postgres's default
+settings, from test/large_shop.py with `SHOPPERS=200000` and test/misleading_shops.py with
+`PURCHASES=2000000`:
+
+| Read | Time |
+|-|-|
+| A rarely bought garment's page, in one color or 200, and even beside ten tills' accounts | 3 to 20 ms |
+| 200 of those at once | 0.2 to 0.4 s |
+| The page of a garment with 200,000 buyers, in one color or 200 | 1.5 s |
+| Those two pages, for a shopper who has kept 2,000 products | 75 ms and 2.6 s |
+| The products' report, with any `limit` | 1 to 2 s |
+| The cuts' report, if every product is in a cut | 2 to 3 s |

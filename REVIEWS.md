@@ -130,3 +130,9 @@ Each of these was seen, and follows from what README.md or NOTES.md says.
   were there, and none of those shoppers was then offered a size.
 - NUL and bad UTF-8 in a path and a query, a repeated `shopper_id`, misspelled fields, a body cut short,
   a cursor cut short or from the other report, and sending a purchase back as GET shows it.
+
+## Since those reviews
+
+The three bugs above are fixed. So are the large cut's page (the first review's question 6), the size
+that hardly anyone kept and `jit` (the second's questions 1 and 3). The owner settled the other questions
+as built, and README.md gives the second review's 2 and 4 as limits.

@@ -3,7 +3,7 @@
 import server/scenarios { TestClient, anonymous }
 import server/two_worlds { Worlds }
 import ./shop {
-  buy, list_cut, list_product, merchandiser, order_system, send_back, storefront, with_server,
+  buy, list_cut, list_product, merchandiser, order_system, send_back, storefront, with_example,
 }
 
 with scenarios
@@ -13,12 +13,11 @@ fn outsiders() -> List<TestClient> { [storefront(), merchandiser(), anonymous()]
 // Each scene is played with the coat alone, and with it in a cut.
 const cuts: List<List<Text>> = [[], ["coat", "red"]]
 
-// Everyone kept the shirt in M. The coat runs small, and L is the size to recommend to Ann and Ed.
-fn fill_shop(edit worlds: Worlds, members: List<Text>) {
-  for product in ["shirt", "coat", "red"] { _ = list_product(product) }
+// Adds to the example, so that the coat runs small, and L is the size to recommend to Ed as to Ann.
+fn set_the_scene(edit worlds: Worlds, members: List<Text>) {
+  for product in ["coat", "red"] { _ = list_product(product) }
   expect list_cut("pea", members, ["S", "M", "L", "XL"]).status() == 204
-  for name in ["ann", "ed", "bo", "cy", "di"] { _ = buy("{name}-shirt", name, "shirt", "M") }
-  for name in ["bo", "cy", "di"] { _ = buy("{name}-coat", name, "coat", "L") }
+  _ = buy("ed-shirt", "ed", "shirt", "M")
   for n in 0..5 {
     _ = buy("tight-{n}", "stranger-{n}", "coat", "M")
     _ = send_back("tight-{n}", "too_tight")
@@ -31,8 +30,8 @@ test "nobody can tell that a gift was bought, or that it came back other than as
   set_time_limit(5m)
   reason = each("", "too_large")
   members = cuts[each(0..2)]
-  two_worlds.run(with_server, worlds => {
-    fill_shop(edit worlds, members)
+  two_worlds.run(with_example, worlds => {
+    set_the_scene(edit worlds, members)
     _ = worlds.secretly(owner: order_system(), outsiders: outsiders(), () => {
       bought = buy("secret", "ed", "coat", "L", is_gift: true)
       if reason == "" { bought } else { send_back("secret", reason) }
@@ -43,8 +42,8 @@ test "nobody can tell that a gift was bought, or that it came back other than as
 test "a vote doesn't give away its purchase's id, its dates or the words of its return" {
   set_time_limit(5m)
   members = cuts[each(0..2)]
-  two_worlds.run(with_server, worlds => {
-    fill_shop(edit worlds, members)
+  two_worlds.run(with_example, worlds => {
+    set_the_scene(edit worlds, members)
     _ = worlds.secretly_either(
       owner: order_system(),
       outsiders: outsiders(),
@@ -62,8 +61,8 @@ test "a vote doesn't give away its purchase's id, its dates or the words of its 
 
 test "a shopper's own size doesn't give away its purchase's id, its dates or its color" {
   set_time_limit(5m)
-  two_worlds.run(with_server, worlds => {
-    fill_shop(edit worlds, ["coat", "red"])
+  two_worlds.run(with_example, worlds => {
+    set_the_scene(edit worlds, ["coat", "red"])
     worlds.also_get(["/products/coat/recommendation?shopper_id=flo"])
     _ = worlds.secretly_either(
       owner: order_system(),
@@ -79,8 +78,8 @@ test "a shopper's own size doesn't give away its purchase's id, its dates or its
 test "a merchandiser can't tell who sent a product back" {
   set_time_limit(5m)
   members = cuts[each(0..2)]
-  two_worlds.run(with_server, worlds => {
-    fill_shop(edit worlds, members)
+  two_worlds.run(with_example, worlds => {
+    set_the_scene(edit worlds, members)
     _ = worlds.secretly_either(
       owner: order_system(),
       outsiders: [merchandiser(), anonymous()],

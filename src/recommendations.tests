@@ -2,24 +2,21 @@ import tasks
 import server/scenarios { becomes_true, day, move_clock, set_peer }
 import ./shop {
   ask_size, buy, coat_for_ann, delay_in_rush, list_product, merchandiser, order_system, send_back,
-  storefront, with_server,
+  storefront, with_example,
 }
 
 with scenarios
 
-// Ann kept the shirt in M, and so did three others, who also kept the coat in L.
-fn with_peers(scene: fn()) {
-  with_server(() => {
-    for product in ["shirt", "coat"] { _ = list_product(product) }
-    for name in ["ann", "bo", "cy", "di"] { _ = buy("{name}-shirt", name, "shirt", "M") }
-    for name in ["bo", "cy", "di"] { _ = buy("{name}-coat", name, "coat", "L") }
+// The example's coat also comes in S and XL here, so there are sizes on both sides of M and L.
+fn with_four_sizes(scene: fn()) {
+  with_example(() => {
+    _ = list_product("coat", ["S", "M", "L", "XL"])
     scene()
   })
 }
 
 test "a shopper gets the size that comparable shoppers kept, with the counts and no names" {
-  with_peers(() => {
-    _ = list_product("coat", ["M", "L"])
+  with_example(() => {
     _ = buy("ed-shirt", "ed", "shirt", "M")
     _ = buy("ed-coat", "ed", "coat", "M")
     _ = send_back("ed-coat", "too_tight")
@@ -31,7 +28,7 @@ test "a shopper gets the size that comparable shoppers kept, with the counts and
 }
 
 test "only the storefront asks, about a listed product and any shopper" {
-  with_peers(() => {
+  with_four_sizes(() => {
     expect ask_size("newcomer", "coat").text_at("why_not") == "too_few_votes"
     expect ask_size("ann", "hat").status() == 404
     expect storefront().get("/products/coat/recommendation").status() == 400
@@ -42,7 +39,7 @@ test "only the storefront asks, about a listed product and any shopper" {
 }
 
 test "a shopper's id is compared exactly, whatever is in it" {
-  with_peers(() => {
+  with_four_sizes(() => {
     odd = "Ann & Bo/+%'é"
     _ = buy("odd-shirt", odd, "shirt", "M")
     expect ask_size(odd.percent_encode(), "coat").text_at("size") == "L"
@@ -61,7 +58,7 @@ const places: List<(Text, Text, Text)> = [
 test "a purchase counts only after its own window closes, and stops if it's returned late" {
   (shopper, product, size) = places[each(0..3)]
   window_days = each(1, 30, 365)
-  with_peers(() => {
+  with_four_sizes(() => {
     id = "{shopper}-{product}"
     _ = buy(id, shopper, product, size, days_ago: window_days - 1, window_days: window_days)
     move_clock(day - 1s)
@@ -75,7 +72,7 @@ test "a purchase counts only after its own window closes, and stops if it's retu
 
 test "a final sale counts at once, and one that can be returned for centuries doesn't" {
   (shopper, product, size) = places[each(0..3)]
-  with_peers(() => {
+  with_four_sizes(() => {
     id = "{shopper}-{product}"
     _ = buy(id, shopper, product, size, days_ago: 10_000, window_days: 2_000_000)
     expect coat_for_ann() == "too_few_votes"
@@ -87,7 +84,7 @@ test "a final sale counts at once, and one that can be returned for centuries do
 
 test "a gift never counts" {
   (shopper, product, size) = places[each(0..3)]
-  with_peers(() => {
+  with_four_sizes(() => {
     _ = buy("{shopper}-{product}", shopper, product, size, is_gift: true)
     expect coat_for_ann() == "too_few_votes"
   })
@@ -95,7 +92,7 @@ test "a gift never counts" {
 
 test "a purchase that was sent as a gift counts once that's corrected" {
   (shopper, product, size) = places[each(0..3)]
-  with_peers(() => {
+  with_four_sizes(() => {
     _ = buy("{shopper}-{product}", shopper, product, size, is_gift: true)
     _ = buy("{shopper}-{product}", shopper, product, size, is_gift: false)
     expect coat_for_ann() == "L"
@@ -103,7 +100,7 @@ test "a purchase that was sent as a gift counts once that's corrected" {
 }
 
 test "a shopper has one vote, however much they bought, and none on their own size" {
-  with_peers(() => {
+  with_four_sizes(() => {
     for n in 0..3 {
       _ = buy("more-shirts-{n}", "bo", "shirt", "M")
       _ = buy("more-coats-{n}", "bo", "coat", "XL", days_ago: 40 + n)
@@ -129,7 +126,7 @@ fn try_on_and_return(sizes: [Text], reason: Str) {
 }
 
 test "voters who found both L and XL too large speak against L" {
-  with_peers(() => {
+  with_four_sizes(() => {
     try_on_and_return(["L", "XL"], "too_large")
     expect coat_for_ann() == "no_agreement"
     expect ask_size("ann", "coat").int_at("votes.2.too_large") == 3
@@ -141,7 +138,7 @@ test "an order that all came back one way speaks against a size if any garment i
     each(("too_small", ["L", "XL"]), ("too_large", ["S", "M", "L"]))
   chart: List<Text> = ["S", "M", "L", "XL"]
   ordered = chart.filter(_ => each(false, true))
-  with_peers(() => {
+  with_four_sizes(() => {
     try_on_and_return(ordered, reason)
     is_opposed = ordered.any(size => against_l.has(size))
     expect coat_for_ann() == if is_opposed { "no_agreement" } else { "L" }
@@ -151,7 +148,7 @@ test "an order that all came back one way speaks against a size if any garment i
 
 test "an order that came back both ways votes the way that its largest size did" {
   (tight_size, vote) = each(("S", "votes.1.too_large"), ("L", "votes.2.too_small"))
-  with_peers(() => {
+  with_four_sizes(() => {
     now = Clock.now()
     _ = buy("ed-shirt", "ed", "shirt", "M")
     for (size, reason) in [(tight_size, "too_tight"), ("M", "too_long"), ("L", "too_long")] {
@@ -165,7 +162,7 @@ test "an order that came back both ways votes the way that its largest size did"
 }
 
 test "someone who differs from the shopper as often as they match isn't comparable" {
-  with_peers(() => {
+  with_four_sizes(() => {
     _ = list_product("jeans")
     _ = buy("ann-jeans", "ann", "jeans", "S")
     _ = buy("bo-jeans", "bo", "jeans", "XL")
@@ -175,7 +172,7 @@ test "someone who differs from the shopper as often as they match isn't comparab
 
 test "a size that the shopper returned as too small is withheld at once, even if it was a gift" {
   (reason, is_gift) = (each("too_small", "too_tight", "too_short"), each(false, true))
-  with_peers(() => {
+  with_four_sizes(() => {
     _ = buy("ann-coat", "ann", "coat", "L", days_ago: 2, is_gift: is_gift)
     expect coat_for_ann() == "L"
     _ = send_back("ann-coat", reason)
@@ -184,7 +181,7 @@ test "a size that the shopper returned as too small is withheld at once, even if
 }
 
 test "a return rules out whatever its latest reason says" {
-  with_peers(() => {
+  with_four_sizes(() => {
     _ = buy("ann-coat", "ann", "coat", "XL")
     for (reason, answer) in [
       ("changed_mind", "L"),
@@ -201,7 +198,7 @@ test "a return rules out whatever its latest reason says" {
 
 test "a size stays ruled out, even if the shopper later keeps one" {
   reason = each("too_small", "too_large")
-  with_peers(() => {
+  with_four_sizes(() => {
     _ = buy("first", "ann", "coat", "L", days_ago: 90)
     _ = send_back("first", reason)
     _ = buy("second", "ann", "coat", "L")
@@ -210,7 +207,7 @@ test "a size stays ruled out, even if the shopper later keeps one" {
 }
 
 test "after a chart is reordered, votes stay with their sizes and returns follow the new order" {
-  with_peers(() => {
+  with_four_sizes(() => {
     _ = buy("ann-coat", "ann", "coat", "M")
     _ = send_back("ann-coat", "too_small")
     _ = list_product("coat", ["XS", "S", "M", "L"])
@@ -227,7 +224,7 @@ test "after a chart is reordered, votes stay with their sizes and returns follow
 // snapshot, a purchase that moved from one kind to the other between them would be in neither.
 test "a size that came back too small stays withheld while its gift flag is being corrected" {
   was_gift = each(true, false)
-  with_peers(() => {
+  with_four_sizes(() => {
     _ = buy("ann-coat", "ann", "coat", "L", is_gift: was_gift)
     _ = send_back("ann-coat", "too_small")
     (answers, status) = simulate(only: [], () => {
@@ -243,7 +240,7 @@ test "a size that came back too small stays withheld while its gift flag is bein
 
 test "whatever fails, a size isn't offered once its return as too small has been acknowledged" {
   set_time_limit(5m)
-  with_peers(() => {
+  with_four_sizes(() => {
     _ = buy("ann-coat", "ann", "coat", "L")
     (sent, asked) = simulate(() => (send_back("ann-coat", "too_small"), ask_size("ann", "coat")))
     expect becomes_true(5m, () => ask_size("ann", "coat").end is :status(200))
@@ -259,7 +256,7 @@ test "whatever fails, a size isn't offered once its return as too small has been
 
 test "a rush on one product's page holds up neither a return nor another product's page" {
   set_time_limit(5m)
-  with_peers(() => {
+  with_four_sizes(() => {
     rush = "/products/coat/recommendation?shopper_id=ann"
     expect delay_in_rush(storefront(), [rush], () => send_back("bo-coat", "too_small")) < 500ms
     expect delay_in_rush(storefront(), [rush], () => ask_size("bo", "shirt"), count: 600) < 500ms
@@ -267,7 +264,7 @@ test "a rush on one product's page holds up neither a return nor another product
 }
 
 test "a page that never gets its turn is told so, and a later one is answered" {
-  with_peers(() => {
+  with_four_sizes(() => {
     set_peer("sql", :slow(4s))
     replies = tasks.map_index(40, _ => ask_size("ann", "coat"))
     expect replies.any(reply => reply.status() == 503 and reply.contains(`"code":"busy"`))

@@ -36,14 +36,23 @@ pub fn list_cut(id: Str, products: List<Text>, sizes: List<Text> = ["M", "L", "X
   merchandiser().put("/cuts/{id}", body)
 }
 
-// README.md's first example, and a cut that holds its coat and a red one that nobody has bought.
-pub fn with_pea(scene: fn()) {
+// README.md's first example. Ann kept the shirt in M, and so did three others, who also kept the
+// coat in L. Here each product and cut is named after its id.
+pub fn with_example(scene: fn()) {
   with_server(() => {
     _ = list_product("shirt", ["S", "M", "L"])
     _ = list_product("coat", ["M", "L"])
-    _ = list_product("red", ["M", "L", "XL"])
     for name in ["ann", "bo", "cy", "di"] { _ = buy("{name}-shirt", name, "shirt", "M") }
     for name in ["bo", "cy", "di"] { _ = buy("{name}-coat", name, "coat", "L") }
+    expect coat_for_ann() == "L"
+    scene()
+  })
+}
+
+// That example, and README.md's cut, which holds the coat and a red one that nobody has bought.
+pub fn with_pea(scene: fn()) {
+  with_example(() => {
+    _ = list_product("red", ["M", "L", "XL"])
     expect list_cut("pea", ["coat", "red"]).status() == 204
     scene()
   })

@@ -8,7 +8,7 @@ import server/scenarios { Reply, becomes_true, kill, start }
 import server/test_db
 import ./database
 import ./main
-import ./shop { ask_size, coat_for_ann, list_product, order_system, send_back, tokens, with_server }
+import ./shop { ask_size, coat_for_ann, order_system, send_back, tokens, with_example }
 
 with scenarios
 
@@ -43,20 +43,6 @@ fn ann_returns(reason: Text, version: Int?) -> Text {
 }
 
 fn shown(id: Str) -> Reply { order_system().get("/purchases/{id}") }
-
-fn with_example(scene: fn()) {
-  with_server(() => {
-    _ = list_product("shirt", ["S", "M", "L"])
-    _ = list_product("coat", ["M", "L"])
-    for shopper_id in ["ann", "bo", "cy", "di"] {
-      _ = record(Purchase { shopper_id, product_id: "shirt", size: "M" })
-    }
-
-    for shopper_id in ["bo", "cy", "di"] { _ = record(Purchase { shopper_id }) }
-    expect coat_for_ann() == "L"
-    scene()
-  })
-}
 
 test "a purchase and its return each show their own version" {
   (bought, returned) = each((1, 9_007_199_254_740_991), (9_007_199_254_740_991, 1))
@@ -138,6 +124,7 @@ test "a late retry of a return doesn't bring back a size that was too small" {
 
 test "a late retry of a purchase doesn't make a gift count, though a later correction does" {
   with_example(() => {
+    _ = record(di_coat)
     expect record(Purchase { ..di_coat, is_gift: true, version: 7 }) == "204"
     expect record(Purchase { ..di_coat, version: 3 }) == "204"
     expect coat_for_ann() == "too_few_votes" and ask_size("ann", "coat").int_at("voters") == 2
@@ -151,6 +138,7 @@ const in_2099: Text = "2099-10-31T12:00:00.000Z"
 
 test "a late retry of a purchase doesn't close a window that was extended, even after a restart" {
   with_example(() => {
+    _ = record(di_coat)
     extended = Purchase { ..di_coat, window_closes_at: in_2099, version: 1_799_999_999_999 }
     expect record(extended) == "204"
 
@@ -183,6 +171,7 @@ test "a return's version can be repeated, but not reused or left out" {
 test "a purchase's version can be repeated only with the same gift flag and moments" {
   first = Purchase { ..di_coat, purchased_at: "2026-10-01T12:00:00.123456789Z", version: 5 }
   with_example(() => {
+    _ = record(di_coat)
     expect record(first) == "204"
     before = shown("di-coat").body
 
@@ -204,6 +193,7 @@ test "a purchase's version can be repeated only with the same gift flag and mome
 test "the other refusals come first whatever the version, and store none" {
   versions: List<Int?> = [4, 5, 9, none]
   with_example(() => {
+    _ = record(di_coat)
     expect record(Purchase { ..di_coat, version: 5 }) == "204"
     for version in versions {
       expect record(Purchase { ..di_coat, size: "M", version }) == "409 id_taken"

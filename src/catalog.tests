@@ -1,11 +1,11 @@
 import tasks
 import server/scenarios { anonymous }
 import server/test_db
-import ./shop { buy, client, merchandiser, list_product, order_system, with_server }
+import ./shop {
+  buy, chart_of, client, list_product, merchandiser, order_system, outcome, with_server,
+}
 
 with scenarios
-
-fn chart_of(id: Str) -> Text { merchandiser().get("/products/{id}").json_at("sizes") }
 
 test "a merchandiser adds a product, and nobody else can" {
   with_server(() => {
@@ -67,8 +67,7 @@ test "a size that was bought can't be dropped" {
   with_server(() => {
     _ = list_product("shirt", ["S", "M"])
     _ = buy("1", "ann", "shirt", "S")
-    refused = list_product("shirt", ["M", "L"])
-    expect refused.status() == 409 and refused.text_at("code") == "size_in_use"
+    expect outcome(list_product("shirt", ["M", "L"])) == "409 size_in_use"
     expect chart_of("shirt") == `["S","M"]`
   })
 }

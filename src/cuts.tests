@@ -1,18 +1,14 @@
 import tasks
 import server/scenarios { Reply, checkpoint }
-import ./shop { buy, list_cut, list_product, merchandiser, order_system, storefront, with_pea }
+import ./shop {
+  buy, chart_of, list_cut, list_product, merchandiser, order_system, outcome, storefront, with_pea,
+}
 
 with scenarios
 
 const pea: Str = `{"name":"pea","sizes":["M","L","XL"],"products":["coat","red"]}`
 
 fn shown(id: Str) -> Reply { merchandiser().get("/cuts/{id}") }
-
-// Returns the status, and any code of ours, as in "409 chart_mismatch".
-fn outcome(reply: Reply) -> Text {
-  status = reply.status()
-  if status is 409 | 422 { "{status} {reply.text_at("code")}" } else { "{status}" }
-}
 
 test "only a merchandiser sets a cut, and every role sees it" {
   with_pea(() => {
@@ -128,8 +124,6 @@ test "two versions of a cut that are sent at once aren't mixed" {
     expect statuses == [204, 204] and bodies.has(shown("pea").body)
   })
 }
-
-fn chart_of(product: Str) -> Text { merchandiser().get("/products/{product}").json_at("sizes") }
 
 test "a member's new chart has to match its cut's, and it stays a member" {
   with_pea(() => {

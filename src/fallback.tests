@@ -1,19 +1,9 @@
 // With too few votes, a shopper gets the size that they last kept.
 import tasks
 import server/scenarios { becomes_true, day, move_clock }
-import ./shop { ask_size, buy, list_cut, send_back, size_or_doubt, with_pea }
+import ./shop { answer, ask_size, buy, list_cut, send_back, size_or_doubt, with_pea }
 
 with scenarios
-
-// The size or the reason for none, and how many voted. It's "own M" if M is from their own
-// purchase.
-fn answer(shopper: Str, product: Str) -> (Text, Int) {
-  (reply, size) = (ask_size(shopper, product), size_or_doubt(shopper, product))
-  if not reply.contains("based_on") { return (size, reply.int_at("voters")) }
-
-  expect reply.text_at("based_on") == "own_purchase" and reply.json_at("why_not") == "null"
-  ("own {size}", reply.int_at("voters"))
-}
 
 test "a shopper with too few votes gets the size that they kept, and isn't one of the voters" {
   with_pea(() => {
@@ -147,7 +137,7 @@ test "a page sees a late return wholly or not at all" {
       )
     })
 
-    expect status == 204 and answers.all(size => size == "L" or size == "XL")
+    expect status == 204 and answers.all(size => size == "own L" or size == "own XL")
     expect answer("bo", "red") == ("own XL", 2)
   })
 }

@@ -2,16 +2,10 @@
 import tasks
 import server/scenarios { becomes_true, kill, set_peer, start, wait }
 import ./shop {
-  ask_size, buy, delay_in_rush, list_cut, list_product, send_back, size_or_doubt, storefront,
-  with_pea,
+  answer, ask_size, buy, delay_in_rush, list_cut, list_product, send_back, storefront, with_pea,
 }
 
 with scenarios
-
-// The size or the reason for none, and how many voted.
-fn answer(shopper: Str, product: Str) -> (Text, Int) {
-  (size_or_doubt(shopper, product), ask_size(shopper, product).int_at("voters"))
-}
 
 const m_and_l: Str = `{"size":"L","why_not":null,"voters":3,"votes":[`
   + `{"size":"M","kept":0,"too_small":0,"too_large":0},`
@@ -100,8 +94,7 @@ test "shoppers are compared by cut, and never by the one that's being sized" {
     expect answer("ed", "coat") == ("L", 3)
 
     _ = buy("flo-coat", "flo", "coat", "L")
-    expect answer("flo", "red") == ("L", 0)
-    expect ask_size("flo", "red").text_at("based_on") == "own_purchase"
+    expect answer("flo", "red") == ("own L", 0)
 
     // That's so on the page of a product that's in no cut, too.
     _ = list_cut("pea", [])

@@ -96,11 +96,27 @@ pub fn ask_size(shopper: Str, product: Str) -> Reply {
   storefront().get("/products/{product}/recommendation?shopper_id={shopper}")
 }
 
+// The size or the reason for none, and how many voted. It's "own M" if M is from their own
+// purchase.
+pub fn answer(shopper: Str, product: Str) -> (Text, Int) {
+  reply = ask_size(shopper, product)
+  said = reply.text_at(if reply.json_at("size") == "null" { "why_not" } else { "size" })
+  if not reply.contains("based_on") { return (said, reply.int_at("voters")) }
+
+  expect reply.text_at("based_on") == "own_purchase" and reply.json_at("why_not") == "null"
+  ("own {said}", reply.int_at("voters"))
+}
+
+pub fn size_or_doubt(shopper: Str, product: Str) -> Text { answer(shopper, product).0 }
+
 pub fn coat_for_ann() -> Text { size_or_doubt("ann", "coat") }
 
-pub fn size_or_doubt(shopper: Str, product: Str) -> Text {
-  reply = ask_size(shopper, product)
-  reply.text_at(if reply.json_at("size") == "null" { "why_not" } else { "size" })
+pub fn chart_of(product: Str) -> Text { merchandiser().get("/products/{product}").json_at("sizes") }
+
+// The status, and any code of ours, as in "409 chart_mismatch".
+pub fn outcome(reply: Reply) -> Text {
+  status = reply.status()
+  if status is 409 | 422 { "{status} {reply.text_at("code")}" } else { "{status}" }
 }
 
 fn time_of(call: fn() -> Reply) -> Duration {

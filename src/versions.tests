@@ -8,7 +8,7 @@ import server/scenarios { Reply, becomes_true, kill, start }
 import server/test_db
 import ./database
 import ./main
-import ./shop { ask_size, coat_for_ann, order_system, send_back, tokens, with_example }
+import ./shop { ask_size, coat_for_ann, order_system, outcome, send_back, tokens, with_example }
 
 with scenarios
 
@@ -23,23 +23,18 @@ data Purchase is Json {
   version: Int? = none,
 }
 
-data Return is Json { reason: Text, version: Int? }
+data Return { reason: Text, version: Int? }
 
 const ann_coat = Purchase { shopper_id: "ann" }
 const di_coat = Purchase { shopper_id: "di" }
 
-// Returns the status, and for a conflict its code too, as in "409 id_taken".
-fn put(path: Str, body: Str) -> Text {
-  reply = order_system().put("/purchases/{path}", body)
-  if reply.status() == 409 { "409 {reply.text_at("code")}" } else { "{reply.status()}" }
-}
-
 fn record(purchase: Purchase) -> Text {
-  put("{purchase.shopper_id}-{purchase.product_id}", json.encode(purchase))
+  path = "/purchases/{purchase.shopper_id}-{purchase.product_id}"
+  outcome(order_system().put(path, json.encode(purchase)))
 }
 
 fn ann_returns(reason: Text, version: Int?) -> Text {
-  put("ann-coat/return", json.encode(Return { reason, version }))
+  outcome(send_back("ann-coat", reason, version))
 }
 
 fn shown(id: Str) -> Reply { order_system().get("/purchases/{id}") }
@@ -197,7 +192,7 @@ test "the other refusals come first whatever the version, and store none" {
     expect record(Purchase { ..di_coat, version: 5 }) == "204"
     for version in versions {
       expect record(Purchase { ..di_coat, size: "M", version }) == "409 id_taken"
-      expect record(Purchase { ..di_coat, size: "XL", version }) == "422"
+      expect record(Purchase { ..di_coat, size: "XL", version }) == "422 not_in_catalog"
       expect record(Purchase { ..di_coat, purchased_at: in_2099, version }) == "400"
     }
 

@@ -1,7 +1,9 @@
 // With too few votes, a shopper gets the size that they last kept.
 import tasks
 import server/scenarios { becomes_true, day, move_clock }
-import ./shop { answer, ask_size, buy, list_cut, send_back, size_or_doubt, with_pea }
+import ./shop {
+  answer, ask_size, buy, buy_and_return, list_cut, send_back, size_or_doubt, with_pea,
+}
 
 with scenarios
 
@@ -58,8 +60,7 @@ test "a gift wasn't kept, nor was a purchase that can still be returned" {
 test "a purchase that came back damaged or was canceled wasn't kept" {
   with_pea(() => {
     _ = buy("first", "ed", "coat", "M")
-    _ = buy("second", "ed", "coat", "L", days_ago: 59)
-    _ = send_back("second", "damaged")
+    _ = buy_and_return("second", "ed", "coat", "L", "damaged", days_ago: 59)
     expect answer("ed", "coat") == ("own M", 0)
     _ = send_back("first", "canceled")
     expect answer("ed", "coat") == ("too_few_votes", 0)
@@ -90,8 +91,7 @@ test "a return anywhere in the cut withholds a kept size as it would a winner, e
   (reason, is_gift, withholding) = against_l[each(0..4)]
   (size, days_ago): (Text, Int) = (each("M", "L", "XL"), each(2, 90))
   with_pea(() => {
-    _ = buy("bo-red", "bo", "red", size, days_ago, is_gift)
-    _ = send_back("bo-red", reason)
+    _ = buy_and_return("bo-red", "bo", "red", size, reason, days_ago, is_gift)
     expect answer("bo", "coat")
       == (if withholding.has(size) { "too_few_votes" } else { "own L" }, 2)
   })

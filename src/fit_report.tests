@@ -2,7 +2,7 @@ import json
 import server/scenarios
 import ./history { Sale, Shop, mostly_small, products, shopper_count }
 import ./shop {
-  buy, list_cut, list_product, merchandiser, order_system, send_back, storefront, with_pea,
+  buy, buy_and_return, list_cut, list_product, merchandiser, order_system, storefront, with_pea,
   with_server,
 }
 
@@ -11,17 +11,17 @@ with scenarios
 const path: Str = "/reports/runs-small"
 const cuts_path: Str = "/reports/cuts-run-small"
 
-fn buy_and_return(shopper: Str, product: Str, size: Str, reason: Str, is_gift: Bool = false) {
-  id = "{shopper}-{product}-{size}"
-  _ = buy(id, shopper, product, size, is_gift: is_gift)
-  _ = send_back(id, reason)
-}
-
 // Lists a product, and sells it to that many shoppers of each kind. The quiet ones bought it today.
 fn sell(product: Str, small: Int, large: Int = 0, quiet: Int = 0) {
   _ = list_product(product)
-  for n in 0..small { buy_and_return("small{n}", product, "M", "too_tight") }
-  for n in 0..large { buy_and_return("large{n}", product, "M", "too_long") }
+  for n in 0..small {
+    _ = buy_and_return("small{n}-{product}", "small{n}", product, "M", "too_tight")
+  }
+
+  for n in 0..large {
+    _ = buy_and_return("large{n}-{product}", "large{n}", product, "M", "too_long")
+  }
+
   for n in 0..quiet {
     _ = buy("quiet{n}-{product}", "quiet{n}", product, "M", days_ago: 0)
   }
@@ -49,13 +49,13 @@ test "a product runs small at five complaints, a fifth of its buyers and twice t
 test "a buyer counts once, and gifts and canceled orders don't count" {
   with_server(() => {
     sell("coat", small: 5, large: 1)
-    buy_and_return("small0", "coat", "L", "too_short")
+    _ = buy_and_return("small0-L", "small0", "coat", "L", "too_short")
     _ = buy("exchange", "small1", "coat", "L")
-    buy_and_return("between", "coat", "S", "too_small")
-    buy_and_return("between", "coat", "XL", "too_large")
-    buy_and_return("unlucky", "coat", "M", "damaged")
-    buy_and_return("giver", "coat", "M", "too_small", is_gift: true)
-    buy_and_return("canceler", "coat", "M", "canceled")
+    _ = buy_and_return("between-S", "between", "coat", "S", "too_small")
+    _ = buy_and_return("between-XL", "between", "coat", "XL", "too_large")
+    _ = buy_and_return("unlucky-coat", "unlucky", "coat", "M", "damaged")
+    _ = buy_and_return("giver-coat", "giver", "coat", "M", "too_small", is_gift: true)
+    _ = buy_and_return("canceler-coat", "canceler", "coat", "M", "canceled")
 
     expect merchandiser().get(path).json_at("items")
       == `[{"product_id":"coat","name":"coat",`
@@ -79,7 +79,7 @@ test "each reason counts as too small, as too large, as neither, or not at all" 
 
   with_server(() => {
     sell("coat", small: 5)
-    buy_and_return("ann", "coat", "M", reason)
+    _ = buy_and_return("ann-coat", "ann", "coat", "M", reason)
     report = merchandiser().get(path)
     expect report.int_at("items.0.buyers") == buyers
     expect report.int_at("items.0.too_small") == too_small
@@ -115,14 +115,20 @@ test "a page has up to 100 products" {
 
 test "a cut counts each buyer once, and can run small though none of its products does" {
   with_pea(() => {
-    for name in ["ed", "flo", "gus"] { buy_and_return(name, "coat", "M", "too_small") }
-    for name in ["gus", "hal", "ida"] { buy_and_return(name, "red", "M", "too_small") }
+    for name in ["ed", "flo", "gus"] {
+      _ = buy_and_return("{name}-coat", name, "coat", "M", "too_small")
+    }
+
+    for name in ["gus", "hal", "ida"] {
+      _ = buy_and_return("{name}-red", name, "red", "M", "too_small")
+    }
+
     expect listed_count() == 0
     expect merchandiser().get(cuts_path).json_at("items")
       == `[{"cut_id":"pea","name":"pea",`
         + `"buyers":8,"too_small":5,"too_large":0,"percent_too_small":62}]`
 
-    buy_and_return("ed", "red", "XL", "too_large")
+    _ = buy_and_return("ed-XL", "ed", "red", "XL", "too_large")
     expect merchandiser().get(cuts_path).json_at("items") == "[]"
   })
 }

@@ -4,7 +4,8 @@ import server/scenarios {
 }
 import server/test_db
 import ./shop {
-  ask_size, buy, client, delay_in_rush, list_cut, list_product, send_back, with_server,
+  ask_size, buy, buy_and_return, client, delay_in_rush, list_cut, list_product, send_back,
+  with_server,
 }
 
 with scenarios
@@ -121,8 +122,7 @@ test "a shopper's id goes to the database, and not to the log" {
     (since, shopper) = (checkpoint(), "ann-lee-4471")
     expect buy("1", shopper, "coat", "M").status() == 422
     _ = list_product("coat")
-    _ = buy("1", shopper, "coat", "M")
-    _ = send_back("1", "too_tight")
+    _ = buy_and_return("1", shopper, "coat", "M", "too_tight")
     _ = ask_size(shopper, "coat")
     expect ask_size(shopper, "hat").status() == 404
     expect since.places_reached(shopper) == [:peer("sql")]

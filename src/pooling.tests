@@ -2,7 +2,8 @@
 import tasks
 import server/scenarios { becomes_true, kill, set_peer, start, wait }
 import ./shop {
-  answer, ask_size, buy, delay_in_rush, list_cut, list_product, send_back, storefront, with_pea,
+  answer, ask_size, buy, buy_and_return, delay_in_rush, list_cut, list_product, send_back,
+  storefront, with_pea,
 }
 
 with scenarios
@@ -47,13 +48,11 @@ test "a voter has one vote for the whole cut" {
 
 test "a return rules out sizes throughout the cut, and a gift withholds only its own" {
   with_pea(() => {
-    _ = buy("first", "ann", "red", "XL")
-    _ = send_back("first", "too_tight")
+    _ = buy_and_return("first", "ann", "red", "XL", "too_tight")
     expect answer("ann", "coat") == ("ruled_out", 3)
     _ = buy("first", "ann", "red", "XL", is_gift: true)
     expect answer("ann", "coat") == ("L", 3)
-    _ = buy("second", "ann", "red", "L", is_gift: true)
-    _ = send_back("second", "too_small")
+    _ = buy_and_return("second", "ann", "red", "L", "too_small", is_gift: true)
     expect answer("ann", "coat") == ("ruled_out", 3)
 
     // Red takes its returns with it.
@@ -72,8 +71,7 @@ test "the runner-up isn't offered for a winner that the product isn't made in" {
     expect answer("ann", "red") == ("XL", 7) and answer("ann", "coat") == ("not_made", 7)
     expect ask_size("ann", "coat").json_at("votes") == ask_size("ann", "red").json_at("votes")
 
-    _ = buy("ann-red", "ann", "red", "XL")
-    _ = send_back("ann-red", "too_loose")
+    _ = buy_and_return("ann-red", "ann", "red", "XL", "too_loose")
     for product in ["red", "coat"] { expect answer("ann", product) == ("L", 7) }
   })
 }
@@ -162,8 +160,7 @@ test "a page sees its cut wholly before a change or wholly after it" {
   (before, after): (List<Text>, List<Text>) =
     each(([], ["coat", "red"]), (["coat", "red"], []), (["coat"], ["coat", "red"]))
   with_pea(() => {
-    _ = buy("ann-red", "ann", "red", "XL")
-    _ = send_back("ann-red", "too_small")
+    _ = buy_and_return("ann-red", "ann", "red", "XL", "too_small")
     whole = [after, before].map(members => {
       _ = list_cut("pea", members)
       ask_size("ann", "coat").body
@@ -203,8 +200,7 @@ test "whatever fails, a size isn't offered once a product that it was returned i
   set_time_limit(5m)
   with_pea(() => {
     _ = list_cut("pea", ["coat"])
-    _ = buy("ann-red", "ann", "red", "L")
-    _ = send_back("ann-red", "too_small")
+    _ = buy_and_return("ann-red", "ann", "red", "L", "too_small")
     (sent, asked) = simulate(() => (list_cut("pea", ["red", "coat"]), ask_size("ann", "coat")))
     expect becomes_true(5m, () => ask_size("ann", "coat").end is :status(200))
     expect ask_size("ann", "coat").text_at("cut_id") == "pea"

@@ -3,7 +3,8 @@
 import server/scenarios { TestClient, anonymous }
 import server/two_worlds { Worlds }
 import ./shop {
-  buy, list_cut, list_product, merchandiser, order_system, send_back, storefront, with_example,
+  buy, buy_and_return, list_cut, list_product, merchandiser, order_system, send_back, storefront,
+  with_example,
 }
 
 with scenarios
@@ -19,8 +20,7 @@ fn set_the_scene(edit worlds: Worlds, members: List<Text>) {
   expect list_cut("pea", members, ["S", "M", "L", "XL"]).status() == 204
   _ = buy("ed-shirt", "ed", "shirt", "M")
   for n in 0..5 {
-    _ = buy("tight-{n}", "stranger-{n}", "coat", "M")
-    _ = send_back("tight-{n}", "too_tight")
+    _ = buy_and_return("tight-{n}", "stranger-{n}", "coat", "M", "too_tight")
   }
 
   worlds.also_get(["ann", "ed"].map(name => "/products/coat/recommendation?shopper_id={name}"))
@@ -47,14 +47,8 @@ test "a vote doesn't give away its purchase's id, its dates or the words of its 
     _ = worlds.secretly_either(
       owner: order_system(),
       outsiders: outsiders(),
-      () => {
-        _ = buy("secret-1", "ed", "coat", "M", days_ago: 60)
-        send_back("secret-1", "too_tight")
-      },
-      () => {
-        _ = buy("secret-2", "ed", "coat", "M", days_ago: 5)
-        send_back("secret-2", "too_short")
-      },
+      () => buy_and_return("secret-1", "ed", "coat", "M", "too_tight", days_ago: 60),
+      () => buy_and_return("secret-2", "ed", "coat", "M", "too_short", days_ago: 5),
     )
   })
 }
@@ -83,14 +77,8 @@ test "a merchandiser can't tell who sent a product back" {
     _ = worlds.secretly_either(
       owner: order_system(),
       outsiders: [merchandiser(), anonymous()],
-      () => {
-        _ = buy("secret", "ann", "coat", "M")
-        send_back("secret", "too_tight")
-      },
-      () => {
-        _ = buy("secret", "ed", "coat", "M")
-        send_back("secret", "too_tight")
-      },
+      () => buy_and_return("secret", "ann", "coat", "M", "too_tight"),
+      () => buy_and_return("secret", "ed", "coat", "M", "too_tight"),
     )
   })
 }

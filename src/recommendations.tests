@@ -1,8 +1,8 @@
 import tasks
 import server/scenarios { becomes_true, day, move_clock, set_peer }
 import ./shop {
-  ask_size, buy, coat_for_ann, delay_in_rush, list_product, merchandiser, order_system, send_back,
-  storefront, with_example,
+  ask_size, buy, buy_and_return, coat_for_ann, delay_in_rush, list_product, merchandiser,
+  order_system, send_back, storefront, with_example,
 }
 
 with scenarios
@@ -18,8 +18,7 @@ fn with_four_sizes(scene: fn()) {
 test "a shopper gets the size that comparable shoppers kept, with the counts and no names" {
   with_example(() => {
     _ = buy("ed-shirt", "ed", "shirt", "M")
-    _ = buy("ed-coat", "ed", "coat", "M")
-    _ = send_back("ed-coat", "too_tight")
+    _ = buy_and_return("ed-coat", "ed", "coat", "M", "too_tight")
     expect ask_size("ann", "coat").body
       == `{"size":"L","why_not":null,"voters":4,"votes":[`
         + `{"size":"M","kept":0,"too_small":1,"too_large":0},`
@@ -119,8 +118,7 @@ fn try_on_and_return(sizes: [Text], reason: Str) {
   for name in ["ed", "flo", "gus"] {
     _ = buy("{name}-shirt", name, "shirt", "M")
     for size in sizes {
-      _ = buy("{name}-{size}", name, "coat", size, now: now)
-      _ = send_back("{name}-{size}", reason)
+      _ = buy_and_return("{name}-{size}", name, "coat", size, reason, now: now)
     }
   }
 }
@@ -152,8 +150,7 @@ test "an order that came back both ways votes the way that its largest size did"
     now = Clock.now()
     _ = buy("ed-shirt", "ed", "shirt", "M")
     for (size, reason) in [(tight_size, "too_tight"), ("M", "too_long"), ("L", "too_long")] {
-      _ = buy("{size}-{reason}", "ed", "coat", size, now: now)
-      _ = send_back("{size}-{reason}", reason)
+      _ = buy_and_return("{size}-{reason}", "ed", "coat", size, reason, now: now)
     }
 
     reply = ask_size("ann", "coat")
@@ -199,8 +196,7 @@ test "a return rules out whatever its latest reason says" {
 test "a size stays ruled out, even if the shopper later keeps one" {
   reason = each("too_small", "too_large")
   with_four_sizes(() => {
-    _ = buy("first", "ann", "coat", "L", days_ago: 90)
-    _ = send_back("first", reason)
+    _ = buy_and_return("first", "ann", "coat", "L", reason, days_ago: 90)
     _ = buy("second", "ann", "coat", "L")
     expect coat_for_ann() == "ruled_out"
   })
@@ -208,8 +204,7 @@ test "a size stays ruled out, even if the shopper later keeps one" {
 
 test "after a chart is reordered, votes stay with their sizes and returns follow the new order" {
   with_four_sizes(() => {
-    _ = buy("ann-coat", "ann", "coat", "M")
-    _ = send_back("ann-coat", "too_small")
+    _ = buy_and_return("ann-coat", "ann", "coat", "M", "too_small")
     _ = list_product("coat", ["XS", "S", "M", "L"])
     expect coat_for_ann() == "L"
 
@@ -225,8 +220,7 @@ test "after a chart is reordered, votes stay with their sizes and returns follow
 test "a size that came back too small stays withheld while its gift flag is being corrected" {
   was_gift = each(true, false)
   with_four_sizes(() => {
-    _ = buy("ann-coat", "ann", "coat", "L", is_gift: was_gift)
-    _ = send_back("ann-coat", "too_small")
+    _ = buy_and_return("ann-coat", "ann", "coat", "L", "too_small", is_gift: was_gift)
     (answers, status) = simulate(only: [], () => {
       tasks.all(
         () => tasks.map_index(2, _ => coat_for_ann()),

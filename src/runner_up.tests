@@ -1,6 +1,8 @@
 // What a shopper is offered once their own return has ruled out the size that most voters kept.
 import server/scenarios
-import ./shop { ask_size, buy, list_cut, list_product, send_back, size_or_doubt, with_server }
+import ./shop {
+  ask_size, buy, buy_and_return, list_cut, list_product, send_back, size_or_doubt, with_server,
+}
 
 with scenarios
 
@@ -25,10 +27,7 @@ fn add_voters(group: Str, count: Int, size: Str, reason: Str? = none) {
   }
 }
 
-fn ann_returns_l(reason: Str) {
-  _ = buy("ann-l", "ann", "jeans", "L")
-  _ = send_back("ann-l", reason)
-}
+fn ann_returns_l(reason: Str) { _ = buy_and_return("ann-l", "ann", "jeans", "L", reason) }
 
 fn for_ann(product: Str) -> Text { size_or_doubt("ann", product) }
 

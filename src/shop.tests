@@ -87,6 +87,21 @@ pub fn send_back(id: Str, reason: Str, version: Int? = none) -> Reply {
   report("/purchases/{id}/return", json.object().put("reason", reason), version)
 }
 
+// Returns the reply to the return.
+pub fn buy_and_return(
+  id: Str,
+  shopper: Str,
+  product: Str,
+  size: Str,
+  reason: Str,
+  days_ago: Int = 60,
+  is_gift: Bool = false,
+  now: Moment? = none,
+) -> Reply {
+  expect buy(id, shopper, product, size, days_ago, is_gift, now).status() == 204
+  send_back(id, reason)
+}
+
 fn report(path: Str, take body: json.Writer, version: Int?) -> Reply {
   whole = if version is some(number) { body.put("version", number) } else { body }
   order_system().put(path, whole.finish())

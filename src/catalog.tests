@@ -2,7 +2,8 @@ import tasks
 import server/scenarios { anonymous }
 import server/test_db
 import ./shop {
-  buy, chart_of, client, list_product, merchandiser, order_system, outcome, with_server,
+  buy, buy_and_return, chart_of, client, list_product, merchandiser, order_system, outcome,
+  with_pea, with_server,
 }
 
 with scenarios
@@ -69,6 +70,18 @@ test "a size that was bought can't be dropped" {
     _ = buy("1", "ann", "shirt", "S")
     expect outcome(list_product("shirt", ["M", "L"])) == "409 size_in_use"
     expect chart_of("shirt") == `["S","M"]`
+  })
+}
+
+test "a gift or a canceled order keeps its size in the chart, and a refusal keeps the old name" {
+  shirt = `{"name":"Oxford shirt","brand":"Acme","sizes":["S","M","L"]}`
+  with_pea(() => {
+    expect merchandiser().put("/products/shirt", shirt).status() == 204
+    _ = buy("ed-shirt", "ed", "shirt", "S", is_gift: true)
+    _ = buy_and_return("flo-shirt", "flo", "shirt", "L", "canceled")
+    expect outcome(list_product("shirt", ["M", "L"])) == "409 size_in_use"
+    expect outcome(list_product("shirt", ["S", "M"])) == "409 size_in_use"
+    expect merchandiser().get("/products/shirt").body == shirt
   })
 }
 

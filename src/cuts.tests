@@ -60,6 +60,16 @@ test "a bad field gets 400, ahead of an unknown product" {
   })
 }
 
+test "a cut may have 200 products, and no more" {
+  products = List.filled_by(201, n => "p{n}")
+  with_pea(() => {
+    for product in products { _ = list_product(product, ["M"]) }
+    expect outcome(list_cut("big", products, ["M"])) == "400"
+    expect shown("big").status() == 404
+    expect outcome(list_cut("big", products[..200], ["M"])) == "204"
+  })
+}
+
 test "a cut that's refused changes nothing" {
   with_pea(() => {
     expect outcome(list_cut("pea", ["coat", "nothing"])) == "422 not_in_catalog"

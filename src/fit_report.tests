@@ -133,6 +133,26 @@ test "a cut counts each buyer once, and can run small though none of its product
   })
 }
 
+test "the reports show a product's latest name and brand, and a cut's own name" {
+  cut = `{"name":"Pea coat","sizes":["M","L","XL"],"products":["coat","red"]}`
+  counts = `"buyers":8,"too_small":5,"too_large":0,"percent_too_small":62`
+  with_pea(() => {
+    expect merchandiser().put("/cuts/pea", cut).status() == 204
+    for n in 0..5 {
+      _ = buy_and_return("new{n}-coat", "new{n}", "coat", "M", "too_tight")
+    }
+
+    for names in [`"name":"Pea coat","brand":"Nord",`, `"name":"Navy pea coat","brand":"Fjord",`] {
+      coat = `{` + names + `"sizes":["M","L"]}`
+      expect merchandiser().put("/products/coat", coat).status() == 204
+      expect merchandiser().get(path).json_at("items")
+        == `[{"product_id":"coat",` + names + counts + `}]`
+      expect merchandiser().get(cuts_path).json_at("items")
+        == `[{"cut_id":"pea","name":"Pea coat",` + counts + `}]`
+    }
+  })
+}
+
 test "the worst cuts come first, a page at a time, and their products are still listed" {
   with_server(() => {
     for (product, quiet, cut) in [("coat", 1, "b"), ("hat", 0, "a"), ("jeans", 1, "coat")] {

@@ -4,8 +4,8 @@ import server/scenarios {
 }
 import server/test_db
 import ./shop {
-  ask_size, buy, buy_and_return, client, delay_in_rush, list_cut, list_product, send_back,
-  with_server,
+  ask_size, buy, buy_and_return, client, delay_in_rush, list_cut, list_product, order_system,
+  send_back, with_pea, with_server,
 }
 
 with scenarios
@@ -59,6 +59,14 @@ test "the list of routes above leaves out only the readiness check" {
 
 // These find one thing by its key. Any other read can be slow in a large shop.
 const lookups: List<Text> = ["/products/:id", "/cuts/:id", "/purchases/:id"]
+
+test "an id in a path can't have a slash, even an escaped one" {
+  with_pea(() => {
+    for route in lookups {
+      expect order_system().get(route.replace(":id", "a%2Fb")).status() == 400
+    }
+  })
+}
 
 test "no rush of slow reads holds up a write, whether it's for one product or many" {
   set_time_limit(5m)

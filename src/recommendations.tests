@@ -2,7 +2,7 @@ import tasks
 import server/scenarios { becomes_true, day, move_clock, set_peer }
 import ./shop {
   ask_size, buy, buy_and_return, coat_for_ann, delay_in_rush, list_product, merchandiser,
-  order_system, send_back, storefront, with_example,
+  order_system, send_back, size_or_doubt, storefront, with_example, with_pea,
 }
 
 with scenarios
@@ -44,6 +44,13 @@ test "a shopper's id is compared exactly, whatever is in it" {
     expect ask_size(odd.percent_encode(), "coat").text_at("size") == "L"
     for other in ["Ann", "ann%20", "an_"] { expect ask_size(other, "coat").int_at("voters") == 0 }
     for bad in ["", "ann%00", "a".repeat(201)] { expect ask_size(bad, "coat").status() == 400 }
+  })
+}
+
+test "a shopper's id may have 200 bytes, however few characters that is" {
+  with_pea(() => {
+    expect size_or_doubt("é".repeat(100).percent_encode(), "coat") == "too_few_votes"
+    expect ask_size("é".repeat(101).percent_encode(), "coat").status() == 400
   })
 }
 

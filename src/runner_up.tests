@@ -1,7 +1,8 @@
 // What a shopper is offered once their own return has ruled out the size that most voters kept.
 import server/scenarios
 import ./shop {
-  ask_size, buy, buy_and_return, list_cut, list_product, send_back, size_or_doubt, with_server,
+  answer, ask_size, buy, buy_and_return, list_cut, list_product, send_back, size_or_doubt, with_pea,
+  with_server,
 }
 
 with scenarios
@@ -17,13 +18,13 @@ fn with_jeans(scene: fn()) {
   })
 }
 
-// Each voter is named after the group, and keeps the jeans unless there's a reason not to.
-fn add_voters(group: Str, count: Int, size: Str, reason: Str? = none) {
+// Each voter is named after the group, and keeps the product unless there's a reason not to.
+fn add_voters(group: Str, count: Int, size: Str, reason: Str? = none, product: Str = "jeans") {
   for n in 0..count {
     name = "{group}{n}"
     _ = buy("{name}-shirt", name, "shirt", "M")
-    _ = buy("{name}-jeans", name, "jeans", size)
-    if reason is some(given) { _ = send_back("{name}-jeans", given) }
+    _ = buy("{name}-{product}", name, product, size)
+    if reason is some(given) { _ = send_back("{name}-{product}", given) }
   }
 }
 
@@ -62,6 +63,22 @@ test "exactly a tenth is enough, and less is ruled out even where the size isn't
 
     add_voters("fourth", 1, "XL")
     expect for_ann("jeans") == "XL" and for_ann("black") == "not_made"
+  })
+}
+
+test "the tenth is of the whole cut's keepers, and follows late returns and corrections" {
+  with_pea(() => {
+    add_voters("many", 28, "L", product: "coat")
+    add_voters("few", 3, "XL", product: "red")
+    _ = buy_and_return("ann-coat", "ann", "coat", "L", "too_tight")
+    expect answer("ann", "red") == ("ruled_out", 34)
+
+    _ = send_back("bo-coat", "damaged")
+    expect answer("ann", "red") == ("XL", 33)
+    expect ask_size("ann", "red").int_at("votes.1.kept") == 30
+
+    _ = send_back("ann-coat", "changed_mind")
+    expect answer("ann", "red") == ("L", 33)
   })
 }
 

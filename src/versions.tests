@@ -8,7 +8,9 @@ import server/scenarios { Reply, becomes_true, kill, start }
 import server/test_db
 import ./database
 import ./main
-import ./shop { ask_size, coat_for_ann, order_system, outcome, send_back, tokens, with_example }
+import ./shop {
+  ask_size, buy, coat_for_ann, order_system, outcome, send_back, tokens, with_example, with_pea,
+}
 
 with scenarios
 
@@ -199,6 +201,20 @@ test "the other refusals come first whatever the version, and store none" {
     gift = Purchase { ..di_coat, is_gift: true, version: 6 }
     expect record(gift) == "204"
     expect json.decode<Purchase>(shown("di-coat").body) == gift
+  })
+}
+
+test "an invalid version gets 400, ahead of the other refusals" {
+  (version, outcomes): (Int, List<Text>) =
+    each((0, ["400", "400", "400"]), (1, ["404", "422 not_in_catalog", "409 id_taken"]))
+  with_pea(() => {
+    replies = [
+      send_back("unknown", "other", version),
+      buy("ed-hat", "ed", "hat", "M", version: version),
+      buy("bo-coat", "bo", "coat", "M", version: version),
+    ]
+
+    expect replies.map(reply => outcome(reply)) == outcomes
   })
 }
 

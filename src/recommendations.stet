@@ -17,7 +17,7 @@ import ./catalog { RetailerId }
 import ./cut_lookup { Lookup }
 import ./cuts { Garment }
 import ./returns { Misfit, Reason }
-import ./sizing { Kept, Recommendation, Returned, Tally }
+import ./sizing { Facts, Kept, Recommendation, Returned, Tally }
 import ./turns
 
 pub fn add_routes(edit router: http.Router<Text>) {
@@ -49,16 +49,16 @@ fn recommend(
   // The reply is sizing.stet's choice, from the votes and the kept sizes that were read for this
   // shopper and product.
   claim if succeeds {
-    any sizing.recommend(_, _, _, _, _) returned chosen { chosen == result.choice.value }
+    any sizing.recommend(_) returned chosen { chosen == result.choice.value }
   }
 
-  claim before sizing.recommend(tallies, _, _, made_in, kept) {
+  claim before sizing.recommend(facts) {
     any count_in_turn(_, _, shopper, product, _) returned counted {
       shopper == query.shopper_id
         and product == id
-        and tallies == counted.chart
-        and made_in == counted.made_in
-        and kept == counted.kept
+        and facts.chart == counted.chart
+        and facts.made_in == counted.made_in
+        and facts.kept == counted.kept
     }
   }
 
@@ -69,13 +69,13 @@ fn recommend(
     }
   }
 
-  claim before sizing.recommend(_, own, _, _, _) { misfits(_, _, _) returned own }
+  claim before sizing.recommend(facts) { misfits(_, _, _) returned facts.returned }
 
   // The gifts are this shopper's, and only a size that came back as too small is withheld for one.
   claim before access.gifts_from(_, giver) { giver == query.shopper_id }
-  claim before sizing.recommend(_, _, gift_sizes, _, _) {
+  claim before sizing.recommend(facts) {
     any misfits(_, _, _) returned gifts {
-      every size in gift_sizes {
+      every size in facts.small_gifts {
         any gift in gifts { gift.size == size and gift.misfit is :too_small }
       }
     }
@@ -108,7 +108,7 @@ fn recommend(
     .filter(gift => gift.misfit is :too_small)
     .map(gift => gift.size)
 
-  choice = sizing.recommend(chart, returned, small_gifts, made_in, kept)
+  choice = sizing.recommend(Facts { chart, made_in, kept, returned, small_gifts })
   Answer { choice: format.Flat(choice), cut_id: garment.cut_id }
 }
 

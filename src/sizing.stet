@@ -18,6 +18,15 @@ pub data Returned { size: Text, misfit: Misfit }
 // A size of this garment that the shopper bought for themselves, and kept.
 pub data Kept { size: Text, purchased_at: Moment }
 
+// All that a size is chosen from, for one shopper and one product.
+pub data Facts {
+  chart: List<Tally>,
+  made_in: List<Text>,  // The sizes of the one product that they're looking at.
+  kept: List<Kept>,
+  returned: List<Returned>,
+  small_gifts: List<Text>,  // The sizes that they gave away, and that came back as too small.
+}
+
 // Why there's no size to recommend.
 pub type Doubt = too_few_votes | no_agreement | ruled_out | not_made
 pub Doubt is Json
@@ -100,17 +109,26 @@ pub data Recommendation {
 
 pub Recommendation is Json { writes_null = true }
 
-// `small_gifts` has the sizes that the shopper gave away and sent back as too small. A gift has no
-// say in the choice, but the shopper still isn't offered a size that they returned as too small.
-// `made_in` has the sizes of the one product that they're looking at, and has no say either.
-// `kept` only has a say if the votes are too few, and whatever withholds their winner withholds it.
-pub fn recommend(
-  chart: [Tally],
-  returned: [Returned],
-  small_gifts: [Text],
-  made_in: [Text],
-  kept: [Kept],
-) -> Recommendation {
+// A gift has no say in the choice of a size, and nor has a gap in the product's chart. But either
+// withholds the size that was chosen, whether it's the votes' or the shopper's own.
+fn why_withheld(facts: Facts, at: Size) -> Doubt? {
+  size = facts.chart[at].size
+  if facts.small_gifts.has(size) { return :ruled_out }
+  if not facts.made_in.has(size) { return :not_made }
+  none
+}
+
+// The size that the shopper last kept, if they may be offered it.
+fn fallback(facts: Facts) -> Size? {
+  at = try last_kept(facts.chart, facts.kept)
+  if is_ruled_out(facts.chart, at, facts.returned) { return none }
+  if why_withheld(facts, at) is none { at } else { none }
+}
+
+pub fn recommend(facts: Facts) -> Recommendation {
+  spec chart = facts.chart
+
+  // The votes are passed on, with either a size or a reason for giving none.
   claim result.votes == chart
   claim result.voters
     == chart.sum(t => t.kept) + chart.sum(t => t.too_small) + chart.sum(t => t.too_large)
@@ -119,40 +137,42 @@ pub fn recommend(
   // A gift, or a gap in the product's chart, can withhold the winning size, but can't lead to
   // another.
   claim if result.size is some(size) and result.based_on is none {
-    any at in 0..chart.size { is_winner(chart, at, returned) and chart[at].size == size }
+    any at in 0..chart.size {
+      is_winner(chart, at, facts.returned) and chart[at].size == size
+    }
   }
 
   claim every at in 0..chart.size {
-    if is_winner(chart, at, returned)
+    if is_winner(chart, at, facts.returned)
         and has_a_tenth(chart, at)
-        and not small_gifts.has(chart[at].size)
-        and made_in.has(chart[at].size) {
+        and not facts.small_gifts.has(chart[at].size)
+        and facts.made_in.has(chart[at].size) {
       result.size == some(chart[at].size) and result.based_on is none
     }
   }
 
   // With too few votes, it's the size that the shopper last kept, or none.
   claim if result.based_on is not none {
-    any at in 0..chart.size { is_fallback(chart, at, returned, small_gifts, made_in, kept) }
+    any at in 0..chart.size { is_fallback(facts, at) }
   }
 
   claim every at in 0..chart.size {
-    if is_fallback(chart, at, returned, small_gifts, made_in, kept) {
+    if is_fallback(facts, at) {
       result.size == some(chart[at].size) and result.based_on == some(some(:own_purchase))
     }
   }
 
   // The shopper is never told that they kept a size that they didn't.
   claim if result.based_on is not none {
-    any own in kept { result.size == some(own.size) }
+    any own in facts.kept { result.size == some(own.size) }
   }
 
   // The shopper is never sent a size that they already know won't fit.
   claim if result.size is some(size) {
-    not small_gifts.has(size) and every own in returned { own.size != size }
+    not facts.small_gifts.has(size) and every own in facts.returned { own.size != size }
   }
 
-  claim every own in returned {
+  claim every own in facts.returned {
     every at in 0..chart.size {
       if own.misfit is :too_small and own.size == chart[at].size and result.size is some(size) {
         any larger in at + 1..chart.size { chart[larger].size == size }
@@ -160,7 +180,7 @@ pub fn recommend(
     }
   }
 
-  claim every own in returned {
+  claim every own in facts.returned {
     every at in 0..chart.size {
       if own.misfit is :too_large and own.size == chart[at].size and result.size is some(size) {
         any smaller in 0..at { chart[smaller].size == size }
@@ -169,7 +189,7 @@ pub fn recommend(
   }
 
   // Nor one that they can't buy.
-  claim if result.size is some(size) { made_in.has(size) }
+  claim if result.size is some(size) { facts.made_in.has(size) }
 
   // The votes never give one that hardly anyone kept, or that came back as often as it was kept.
   claim if result.size is some(size) and result.based_on is none {
@@ -201,53 +221,37 @@ pub fn recommend(
   // The reason for giving no size is the true one. In any other case it's `no_agreement`.
   claim (result.why_not == some(:too_few_votes)) == (is_thin(chart) and result.based_on is none)
   claim (result.why_not == some(:ruled_out))
-    == (is_all_ruled_out(chart, returned) or any at in 0..chart.size {
-      is_winner(chart, at, returned)
-        and (not has_a_tenth(chart, at) or small_gifts.has(chart[at].size))
+    == (is_all_ruled_out(chart, facts.returned) or any at in 0..chart.size {
+      is_winner(chart, at, facts.returned)
+        and (not has_a_tenth(chart, at) or facts.small_gifts.has(chart[at].size))
     })
 
   claim (result.why_not == some(:not_made)) == any at in 0..chart.size {
-    is_winner(chart, at, returned)
+    is_winner(chart, at, facts.returned)
       and has_a_tenth(chart, at)
-      and not small_gifts.has(chart[at].size)
-      and not made_in.has(chart[at].size)
+      and not facts.small_gifts.has(chart[at].size)
+      and not facts.made_in.has(chart[at].size)
   }
 
-  voters = chart.sum(tally => tally.kept + tally.too_small + tally.too_large)
-  choice = choose(chart, returned)
-  if choice is :withheld(:too_few_votes) and last_kept(chart, kept) is some(at) {
-    size = chart[at].size
-    if not is_ruled_out(chart, at, returned) and not small_gifts.has(size) and made_in.has(size) {
-      return Recommendation {
-        size,
-        why_not: none,
-        based_on: some(:own_purchase),
-        voters,
-        votes: chart,
-      }
+  voters = facts.chart.sum(tally => tally.kept + tally.too_small + tally.too_large)
+  var answer = Recommendation { size: none, why_not: none, voters, votes: facts.chart }
+  match choose(facts.chart, facts.returned) {
+    :size_at(at) if why_withheld(facts, at) is some(doubt) => answer.why_not = doubt
+    :size_at(at) => answer.size = facts.chart[at].size
+    :withheld(:too_few_votes) if fallback(facts) is some(at) => {
+      answer.size = facts.chart[at].size
+      answer.based_on = some(:own_purchase)
     }
+    :withheld(doubt) => answer.why_not = doubt
   }
 
-  (size, why_not): (Text?, Doubt?) = match choice {
-    :size_at(at) if small_gifts.has(chart[at].size) => (none, :ruled_out)
-    :size_at(at) if not made_in.has(chart[at].size) => (none, :not_made)
-    :size_at(at) => (chart[at].size, none)
-    :withheld(doubt) => (none, doubt)
-  }
-
-  Recommendation { size, why_not, voters, votes: chart }
+  answer
 }
 
 // What the shopper kept never changes the votes, nor any answer but `too_few_votes`.
-pub proof fn keeping_only_fills_a_gap(
-  chart: [Tally],
-  returned: [Returned],
-  small_gifts: [Text],
-  made_in: [Text],
-  kept: [Kept],
-) {
-  spec before = recommend(chart, returned, small_gifts, made_in, [])
-  spec after = recommend(chart, returned, small_gifts, made_in, kept)
+pub proof fn keeping_only_fills_a_gap(facts: Facts) {
+  spec before = recommend(Facts { ..facts, kept: [] })
+  spec after = recommend(facts)
   claim after.votes == before.votes and after.voters == before.voters
   claim if before.why_not != some(:too_few_votes) { after == before }
 }
@@ -325,19 +329,12 @@ spec fn is_last_kept(chart: [Tally], at: Int, kept: [Kept]) -> Bool {
   }
 }
 
-spec fn is_fallback(
-  chart: [Tally],
-  at: Int,
-  returned: [Returned],
-  small_gifts: [Text],
-  made_in: [Text],
-  kept: [Kept],
-) -> Bool {
-  is_thin(chart)
-    and is_last_kept(chart, at, kept)
-    and may_fit(chart, at, returned)
-    and not small_gifts.has(chart[at].size)
-    and made_in.has(chart[at].size)
+spec fn is_fallback(facts: Facts, at: Int) -> Bool {
+  is_thin(facts.chart)
+    and is_last_kept(facts.chart, at, facts.kept)
+    and may_fit(facts.chart, at, facts.returned)
+    and not facts.small_gifts.has(facts.chart[at].size)
+    and facts.made_in.has(facts.chart[at].size)
 }
 
 // The objections from the first `count` sizes are two sums of slices, as the code has it.

@@ -17,7 +17,7 @@ fn answer(
   made_in: [Text] = ["S", "M", "L"],
   kept: [Kept] = [],
 ) -> Text {
-  found = recommend(chart, returned, small_gifts, made_in, kept)
+  found = recommend(Facts { chart, made_in, kept, returned, small_gifts })
   if found.why_not is some(doubt) { return doubt.name }
   found.size else panic("a recommendation has a size or a reason")
 }
@@ -77,7 +77,8 @@ test "a winner that the product isn't made in is withheld, unless there's anothe
 
 test "every vote is counted in the reply" {
   chart = chart_of([1, 2, 0], too_small: [4, 0, 0], too_large: [0, 0, 8])
-  expect recommend(chart, [], [], [], []).voters == 15
+  facts = Facts { chart, made_in: [], kept: [], returned: [], small_gifts: [] }
+  expect recommend(facts).voters == 15
 }
 
 fn kept_at(second: Int, size: Text) -> Kept {

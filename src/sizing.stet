@@ -125,6 +125,7 @@ fn fallback(facts: Facts) -> Size? {
   if why_withheld(facts, at) is none { at } else { none }
 }
 
+// These claims define the answer. Those that follow from them are in the next section.
 pub fn recommend(facts: Facts) -> Recommendation {
   spec chart = facts.chart
 
@@ -134,8 +135,8 @@ pub fn recommend(facts: Facts) -> Recommendation {
     == chart.sum(t => t.kept) + chart.sum(t => t.too_small) + chart.sum(t => t.too_large)
   claim (result.size is none) == (result.why_not is not none)
 
-  // A gift, or a gap in the product's chart, can withhold the winning size, but can't lead to
-  // another.
+  // The votes give their winner, or none. So a gift, or a gap in the product's chart, can withhold
+  // the winning size, but can't lead to another.
   claim if result.size is some(size) and result.based_on is none {
     any at in 0..chart.size {
       is_winner(chart, at, facts.returned) and chart[at].size == size
@@ -159,62 +160,6 @@ pub fn recommend(facts: Facts) -> Recommendation {
   claim every at in 0..chart.size {
     if is_fallback(facts, at) {
       result.size == some(chart[at].size) and result.based_on == some(some(:own_purchase))
-    }
-  }
-
-  // The shopper is never told that they kept a size that they didn't.
-  claim if result.based_on is not none {
-    any own in facts.kept { result.size == some(own.size) }
-  }
-
-  // The shopper is never sent a size that they already know won't fit.
-  claim if result.size is some(size) {
-    not facts.small_gifts.has(size) and every own in facts.returned { own.size != size }
-  }
-
-  claim every own in facts.returned {
-    every at in 0..chart.size {
-      if own.misfit is :too_small and own.size == chart[at].size and result.size is some(size) {
-        any larger in at + 1..chart.size { chart[larger].size == size }
-      }
-    }
-  }
-
-  claim every own in facts.returned {
-    every at in 0..chart.size {
-      if own.misfit is :too_large and own.size == chart[at].size and result.size is some(size) {
-        any smaller in 0..at { chart[smaller].size == size }
-      }
-    }
-  }
-
-  // Nor one that they can't buy.
-  claim if result.size is some(size) { facts.made_in.has(size) }
-
-  // The votes never give one that hardly anyone kept, or that came back as often as it was kept.
-  claim if result.size is some(size) and result.based_on is none {
-    any tally in chart {
-      tally.size == size and tally.kept >= 3 and tally.kept > tally.too_small + tally.too_large
-    }
-  }
-
-  // Nor one that as many voters found too small, even in a larger size, or too large in a smaller.
-  claim if result.size is some(size) and result.based_on is none {
-    any at in 0..chart.size {
-      chart[at].size == size and every larger in at..chart.size {
-        every smaller in 0..at + 1 {
-          chart[larger].too_small + chart[smaller].too_large < chart[at].kept
-        }
-      }
-    }
-  }
-
-  // Nor one with under a tenth of another supported size's keepers, whatever the shopper sent back.
-  claim if result.size is some(size) and result.based_on is none {
-    any tally in chart {
-      tally.size == size and every other in 0..chart.size {
-        if has_backing(chart, other) { 10 * tally.kept >= chart[other].kept }
-      }
     }
   }
 
@@ -246,6 +191,83 @@ pub fn recommend(facts: Facts) -> Recommendation {
   }
 
   answer
+}
+
+// ## What follows from the claims on `recommend`
+// These add nothing to the definition. They say what would hurt a shopper, so that a wrong rule is
+// caught even if the code follows it.
+
+// The shopper is never told that they kept a size that they didn't.
+pub proof fn own_size_was_kept(facts: Facts) {
+  spec answer = recommend(facts)
+  claim if answer.based_on is not none {
+    any own in facts.kept { answer.size == some(own.size) }
+  }
+}
+
+// The shopper is never sent a size that they already know won't fit.
+pub proof fn no_misfit_is_offered(facts: Facts) {
+  spec chart = facts.chart
+  spec answer = recommend(facts)
+  claim if answer.size is some(size) {
+    not facts.small_gifts.has(size) and every own in facts.returned { own.size != size }
+  }
+
+  claim every own in facts.returned {
+    every at in 0..chart.size {
+      if own.misfit is :too_small and own.size == chart[at].size and answer.size is some(size) {
+        any larger in at + 1..chart.size { chart[larger].size == size }
+      }
+    }
+  }
+
+  claim every own in facts.returned {
+    every at in 0..chart.size {
+      if own.misfit is :too_large and own.size == chart[at].size and answer.size is some(size) {
+        any smaller in 0..at { chart[smaller].size == size }
+      }
+    }
+  }
+}
+
+// The shopper is never offered a size that they can't buy.
+pub proof fn offered_size_is_made(facts: Facts) {
+  spec answer = recommend(facts)
+  claim if answer.size is some(size) { facts.made_in.has(size) }
+}
+
+pub proof fn votes_give_no_doubtful_size(facts: Facts) {
+  spec chart = facts.chart
+  spec answer = recommend(facts)
+
+  // The votes never give a size that hardly anyone kept, or that came back as often as it was kept.
+  claim if answer.size is some(size) and answer.based_on is none {
+    any tally in chart {
+      tally.size == size and tally.kept >= 3 and tally.kept > tally.too_small + tally.too_large
+    }
+  }
+
+  // Nor one that as many voters found too small, even in a larger size, or too large in a smaller.
+  claim if answer.size is some(size) and answer.based_on is none {
+    any at in 0..chart.size {
+      chart[at].size == size and every larger in at..chart.size {
+        every smaller in 0..at + 1 {
+          chart[larger].too_small + chart[smaller].too_large < chart[at].kept
+        }
+      }
+    }
+  }
+
+  // Nor one with under a tenth of another supported size's keepers, whatever the shopper sent back.
+  claim if answer.size is some(size) and answer.based_on is none {
+    any tally in chart {
+      tally.size == size and every other in 0..chart.size {
+        if has_backing(chart, other) { 10 * tally.kept >= chart[other].kept }
+      }
+    }
+  }
+
+  if choose(chart, facts.returned) is :size_at(at) { objections_as_slices(chart, at, chart.size) }
 }
 
 // What the shopper kept never changes the votes, nor any answer but `too_few_votes`.

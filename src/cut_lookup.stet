@@ -38,7 +38,8 @@ fn OpenQuestions.answer(edit self, cut_ids: List<(u64, Text?)>) {
 
 unique type Question { number: u64 } cleanup Questions.withdraw(number)
 
-pub data Lookup { cut_id: Text?, took: Duration }
+// `queue` is the cut's, or the product's own if it was in none.
+pub data Lookup { queue: turns.Queue, took: Duration }
 
 pub fn find(product_id: Text) -> Lookup {
   start = Clock.monotonic()
@@ -51,7 +52,8 @@ pub fn find(product_id: Text) -> Lookup {
 
   some(:answered(cut_id)) = Questions.progress(question.number)
     else panic("a question is answered by the first lookup that follows it")
-  Lookup { cut_id, took: Clock.monotonic() - start }
+  queue: turns.Queue = if cut_id is some(id) { :cut(id) } else { :product(product_id) }
+  Lookup { queue, took: Clock.monotonic() - start }
 }
 
 fn answer_everyone() {

@@ -32,7 +32,8 @@ pub fn Garment.product_ids(self) -> sql.Fragment<Garment> { "(select {@products}
 pub data GarmentSize { label: Text, position: Int, is_made: Bool }
 pub GarmentSize is Row
 
-// This has no rows for an unknown product, nor for one that's taken to be alone but is in a cut.
+// This has no rows if there's no such garment: the product is unknown, or it's taken to be alone
+// but is in a cut.
 pub fn Garment.sizes(self) -> sql.Rows<GarmentSize> {
   """
     select label, position, true as is_made from {access.sizes()}

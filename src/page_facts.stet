@@ -64,11 +64,11 @@ fn chart_facts(
         count(*) filter (where fit = 'too_small') as too_small,
         count(*) filter (where fit = 'too_large') as too_large
       from {comparable_votes(evidence, shopper_id, garment)} vote group by size),
-    own as materialized (
+    own_keep as materialized (
       select size, max(purchased_at) as purchased_at from {kept_among(evidence)}
       where shopper_id = {shopper_id} and product_id = any({garment.product_ids()}) group by size)
     select label as size, is_made,
-      (select purchased_at from own where own.size = chart.label) as own_purchased_at,
+      (select purchased_at from own_keep where own_keep.size = chart.label) as own_purchased_at,
       coalesce(kept, 0) as kept, coalesce(too_small, 0) as too_small,
       coalesce(too_large, 0) as too_large
     from {garment.sizes()} chart left join tally on tally.size = label order by position

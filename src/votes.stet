@@ -1,10 +1,5 @@
 // The SQL that finds the comparable shoppers, and the vote of each. These are parts of a statement,
 // and nothing here runs one.
-//
-// A search by shopper or by product alone is written `key between x and x order by key`, where x is
-// another row's column. Postgres takes that for a narrow range whatever its statistics say, and so
-// uses the index that begins with the key. With `key = x`, if one value has had every purchase, it
-// finds it as cheap to read all of the other index, and may do that for each buyer.
 import sql { Row, Sql }
 import ./access { Purchases }
 import ./garments { Garment }
@@ -21,6 +16,11 @@ pub data Outcome { shopper_id: Text, size: Text, purchased_at: Moment, fit: Text
 pub Outcome is Row
 
 // The purchases of a garment that say something about its sizes.
+//
+// A search by shopper or by product alone is written `key between x and x order by key`, where x is
+// another row's column. Postgres takes that for a narrow range whatever its statistics say, and so
+// uses the index that begins with the key. With `key = x`, if one value has had every purchase, it
+// finds it as cheap to read all of the other index, and may do that for each buyer.
 fn outcomes_of(evidence: sql.Rows<Purchases>, garment: Garment) -> sql.Rows<Outcome> {
   (too_small, too_large) = (Misfit.too_small.reasons(), Misfit.too_large.reasons())
   """
@@ -58,6 +58,11 @@ fn votes_on(evidence: sql.Rows<Purchases>, garment: Garment) -> sql.Rows<Outcome
 // This reads the shopper's history once, and each buyer's once, whatever Postgres guesses of their
 // lengths. As a join, it would go through everyone who shares a garment with the shopper.
 // - `vote` is materialized, or a buyer's history would be read for each copy that they bought.
+// - `history` and `theirs` search with `between`, for the reason given at `outcomes_of`. That needs
+//   another row's column, so `history` unnests the shopper's id from an array. Postgres would look
+//   a plain value up in its statistics.
+// - `elsewhere` is `history` without this garment. It's a step of its own so that a cut's ids are
+//   gone through once for each product and size, and not for each of a large account's purchases.
 // - `wardrobe` is one JSON object, from garment to sizes. Postgres would search a large
 //   `in (select …)` row by row. It's null for a shopper with no history, which spares the rest.
 // - `aliases` is another, from each product in the shopper's cuts to the one that stands for its
@@ -74,9 +79,11 @@ pub fn comparable_votes(
       select distinct product_id, size from unnest(array[{shopper_id}]) as asker (id), lateral (
         select product_id, size from {kept}
         where shopper_id between asker.id and asker.id order by shopper_id) mine),
-    own as materialized (select * from history where product_id <> all({garment.product_ids()})),
+    elsewhere as materialized (
+      select * from history where product_id <> all({garment.product_ids()})),
     own_cut as (
-      select distinct (select cut_id from {members} where product_id = own.product_id) from own),
+      select distinct (select cut_id from {members} where product_id = elsewhere.product_id)
+      from elsewhere),
     pooled as materialized (
       select jsonb_object_agg(product_id, alias) as aliases
       from own_cut, lateral (
@@ -87,7 +94,7 @@ pub fn comparable_votes(
       from (
         select coalesce((select aliases from pooled) ->> product_id, product_id) as garment,
           array_agg(distinct size) as sizes
-        from own group by 1) own_garment)
+        from elsewhere group by 1) own_garment)
     select * from vote
     where shopper_id <> {shopper_id} and (select wardrobe from shopper) is not null and (
       select 2 * count(distinct garment)

@@ -45,8 +45,7 @@ pub fn find(product_id: Text) -> Lookup {
   start = Clock.monotonic()
   question = Question { number: Questions.ask(product_id) }
 
-  // There are two slots, so that one stalled connection doesn't stop every page.
-  turns.in_slot(:lookups, 2, turns.patience, () => {
+  turns.run_lookup(() => {
     if Questions.progress(question.number) is some(:asked(_)) { answer_everyone() }
   })
 

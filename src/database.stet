@@ -2,35 +2,22 @@
 import settings
 import server/db
 import server/db_rules
+import ./planner
 
 // Transactions behave as if they ran one at a time, across all copies of the server. So what a
 // handler has checked is still true when it commits.
 pub fn open(pool_size: Int) -> db.Database {
   url = settings.postgres("DATABASE_URL") else fail settings.invalid("DATABASE_URL", "is required")
-  var opened = db.open(with_planner_settings(url), db.all_serializable())
+  var opened = db.open(planner.for_reads_by_key(url), db.all_serializable())
   opened.set_max_connections(pool_size)
   opened
-}
-
-// Postgres plans from statistics that may be stale or lopsided, and keeps a plan while tables grow.
-// - With `jit`, it compiles any statement that it guesses is long, at every run. That can take a
-//   second, for a page that takes milliseconds.
-// - It scans a table that it thinks is small, though every request finds its rows by a key. The
-//   reports are the exception, and turn scans back on, as a migration that reads a table should.
-fn with_planner_settings(url: settings.Postgres) -> settings.Postgres {
-  // A pooler keeps no session's settings, so README.md has its operator put them on the role.
-  if url.options.has(("pgbouncer", "true")) { return url }
-
-  url
-    .with_setting("jit", "off")
-    .with_setting("enable_seqscan", "off")
-    .with_setting("enable_bitmapscan", "off")
 }
 
 pub type Migrations {}
 
 // At startup the server runs any of these that it hasn't run before. To change a table, add a step
-// at the end, and never edit one that has run.
+// at the end, and never edit one that has run. A step that reads a whole table should turn scans
+// back on, since planner.stet starts each session with them off.
 pub Migrations is db.Schema {
   steps = [
     // Another app has another id, so neither starts on the other's database.

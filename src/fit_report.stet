@@ -7,6 +7,7 @@ import server/http
 import server/owned
 import server/verbs { Verbs }
 import ./access { Merchandiser, Purchases }
+import ./planner
 import ./returns { Misfit, Reason }
 import ./turns
 
@@ -76,18 +77,11 @@ fn running_small(sales: sql.Rows<Sale>) -> sql.Rows<Totals> {
     """)
 }
 
-// Both reports wait in one queue. Postgres may take a table for the one row that it once had, and a
-// nested loop would then go through the purchases again for each row that it has now. Its other
-// joins read each side once, however wrong its guess. No plan is kept, since the shop may grow.
-fn in_turn<R: Owned>(report: fn(edit Tx) -> R fails error.Error) -> R {
+// Both reports wait in one queue, and then read whole tables as they were at one moment.
+fn scan_in_turn<R: Owned>(report: fn(edit Tx) -> R fails error.Error) -> R {
   turns.run(:reports, () => {
     db.snapshot(tx => {
-      _ = tx.one<Text>("""
-        select set_config('enable_nestloop', 'off', true)
-          || set_config('enable_seqscan', 'on', true)
-          || set_config('enable_bitmapscan', 'on', true)
-          || set_config('plan_cache_mode', 'force_custom_plan', true)
-        """)
+      planner.switch_to_scans(edit tx)
       report(edit tx)
     })
   })
@@ -104,11 +98,11 @@ fn list_running_small(caller: Merchandiser, paging: owned.Wanted<100>) -> Page<F
     from {totals} totals join {access.products()} on product.id = subject
     """
 
-  in_turn(tx => tx.page<Fit>(rows, "percent_too_small desc, product_id desc", paging.page()))
+  scan_in_turn(tx => tx.page<Fit>(rows, "percent_too_small desc, product_id desc", paging.page()))
 }
 
 fn list_cuts_running_small(caller: Merchandiser, paging: owned.Wanted<100>) -> Page<CutFit> {
-  in_turn(tx => {
+  scan_in_turn(tx => {
     evidence = narrowed_to_cuts(edit tx, access.evidence_for_report(caller))
     totals = running_small("""
       select cut_id as subject, shopper_id, return_reason

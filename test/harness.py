@@ -39,13 +39,6 @@ def put_cut(cut_id, sizes, products):
     call("merchandiser", "PUT", f"/cuts/{cut_id}", {"name": cut_id, "sizes": sizes, "products": products})
 
 
-def timed(what, work):
-    start = time.monotonic()
-    result = work()
-    print(f"{what}: {(time.monotonic() - start) * 1000:.0f} ms", flush=True)
-    return result
-
-
 def wait_until_up():
     for _ in range(300):
         try:

@@ -9,10 +9,12 @@ import random
 from concurrent.futures import ThreadPoolExecutor
 from urllib.error import HTTPError
 
-from harness import ask_size, buy, call, psql, put_cut, server, timed
+from harness import ask_size, buy, call, put_cut
+from shops import REPORTS, autovacuum, best_of, in_shop, list_products, new_tables, numbered, sell, shop_server
 
 SHOPPERS = int(os.environ.get("SHOPPERS", 20_000))
 PRODUCTS = 2_000
+CHART = ["0", "1", "2", "3"]
 
 
 def largest_requests():
@@ -37,15 +39,15 @@ def largest_requests():
     body = json.dumps(cut)
     for member in cut["products"]:
         body = body.replace(member, "".join(f"\\u{ord(letter):04x}" for letter in member))
-    timed(f"the largest cut, in {len(body)} bytes", lambda: call("merchandiser", "PUT", path, body.encode()))
+    call("merchandiser", "PUT", path, body.encode())
     assert call("storefront", "GET", path) == cut
     call("merchandiser", "PUT", f"/products/{coat}", product)
-    pooled = timed("its page", lambda: ask_size("d" * 200, colors[0]))
+    pooled = ask_size("d" * 200, colors[0])
     assert pooled == answer | {"cut_id": "x" * 200}, pooled
 
     for n, (color, size) in enumerate(zip(cut["products"], sizes)):
         buy(f"every{n}", "e" * 200, color, size)
-    own = timed("its page for one who kept every size", lambda: ask_size("e" * 200, colors[0]))
+    own = ask_size("e" * 200, colors[0])
     assert (own["size"], own["based_on"], own["voters"]) == (sizes[-1], "own_purchase", 0), own
 
 
@@ -93,43 +95,39 @@ def racing_versions():
     # They rise, so that most of the racers have something to write, and then all are retried.
     rising = list(range(highest - 499, highest + 1))
     with ThreadPoolExecutor(32) as pool:
-        timed("2,000 reports of one purchase", lambda: list(pool.map(report, rising + rising[::-1])))
+        list(pool.map(report, rising + rising[::-1]))
     shown = call("order_system", "GET", f"/purchases/{purchase_id}")
     assert (shown["is_gift"], shown["version"]) == (True, highest), shown
     assert (shown["return_reason"], shown["return_version"]) == ("too_small", highest), shown
+
+
+def show_time(what, work):
+    result, seconds = best_of(1, work)
+    print(f"{what} took {seconds:.3f} s", flush=True)
+    return result
 
 
 def add_history():
     """Shopper n always takes size n % 4. Everyone has the tee and the jeans, and eight garments of
     which some are far more popular than others. Shopper 0 has one of everything. Half of p7's buyers
     found it too tight."""
-    psql(f"""
-      select setseed(0);
-      create temp table ids as
-        select 'p' || n as id from generate_series(1, {PRODUCTS}) n union values ('tee'), ('jeans');
-      insert into product select id, id, 'Acme' from ids;
-      insert into size select id, n::text, n + 1 from ids, generate_series(0, 3) n;
-      insert into purchase
-      select 'old' || row_number() over (), n::text, product, (n % 4)::text, false,
-        '2020-01-01', '2020-01-31', case when product = 'p7' and n % 8 < 4 then 'too_tight' end
-      from (
-        select n, case k when 1 then 'tee' when 2 then 'jeans'
-          else 'p' || 1 + floor({PRODUCTS} * random() ^ 3) end as product
-        from generate_series(1, {SHOPPERS - 1}) n, generate_series(1, 10) k
-        union all select 0, id from ids
-      ) sale;
-      vacuum analyze product, size, purchase;
-    """)
+    list_products(numbered("p", PRODUCTS + 1)[1:] + ["tee", "jeans"], CHART)
+    habits = dict(size="shopper % 4", reason="case when product = 'p7' and shopper % 8 < 4 then 'too_tight' end")
+    another = f"'p' || 1 + floor({PRODUCTS} * random() ^ 3)"
+    sell(10 * (SHOPPERS - 1), "1 + n / 10",
+         f"case n % 10 when 0 then 'tee' when 1 then 'jeans' else {another} end", **habits)
+    sell(PRODUCTS + 2, "0", "case n when 0 then 'tee' when 1 then 'jeans' else 'p' || n - 1 end", **habits)
+    autovacuum(["product", "size", "purchase"])
 
 
 def large_shop():
-    timed(f"adding the history of {SHOPPERS} shoppers", add_history)
+    show_time(f"adding the history of {SHOPPERS} shoppers", add_history)
     for shopper in 1, 0:
-        answer = timed(f"the best seller for shopper {shopper}", lambda: ask_size(str(shopper), "jeans"))
+        answer = show_time(f"the best seller for shopper {shopper}", lambda: ask_size(str(shopper), "jeans"))
         assert (answer["size"], answer["voters"]) == (str(shopper), SHOPPERS // 4 - 1), answer
-        timed(f"a rare product for shopper {shopper}", lambda: ask_size(str(shopper), "p1900"))
+        show_time(f"a rare product for shopper {shopper}", lambda: ask_size(str(shopper), "p1900"))
 
-    report = timed("the report", lambda: call("merchandiser", "GET", "/reports/runs-small"))
+    report = show_time("the report", REPORTS["runs-small"])
     assert [item["product_id"] for item in report["items"]] == ["p7"], report
 
     def browse(n):
@@ -142,32 +140,29 @@ def large_shop():
         call("order_system", "PUT", f"/purchases/new{n}/return", {"reason": "damaged"})
 
     with ThreadPoolExecutor(8) as pool:
-        timed("200 product pages, 8 at a time", lambda: list(pool.map(browse, range(1, 201))))
-        timed("1,000 purchases, 8 at a time", lambda: list(pool.map(order, range(1000))))
-        timed("1,000 returns, 8 at a time", lambda: list(pool.map(send_back, range(1000))))
-    timed("the best seller again", lambda: ask_size("1", "jeans"))
+        show_time("200 product pages, 8 at a time", lambda: list(pool.map(browse, range(1, 201))))
+        show_time("1,000 purchases, 8 at a time", lambda: list(pool.map(order, range(1000))))
+        show_time("1,000 returns, 8 at a time", lambda: list(pool.map(send_back, range(1000))))
+    show_time("the best seller again", lambda: ask_size("1", "jeans"))
 
 
 def best_seller_in_colors():
     """The jeans' purchases are dealt out among 200 colors, whose cut then gives the same answer."""
-    before = timed("the best seller as one product", lambda: ask_size("1", "jeans"))
-    colors = [f"jeans{n}" for n in range(200)]
-    for color in colors:
-        call("merchandiser", "PUT", f"/products/{color}", {"name": "x", "brand": "x", "sizes": list("0123")})
-    psql("""
-      update purchase set product_id = 'jeans' || shopper_id::int / 4 % 200 where product_id = 'jeans';
-      vacuum analyze purchase;
-    """)
-    put_cut("jeans", list("0123"), colors)
-    put_cut("tight", list("0123"), ["p7", "p1999"])
-    after = timed("the best seller in 200 colors", lambda: ask_size("1", "jeans0"))
+    before = show_time("the best seller as one product", lambda: ask_size("1", "jeans"))
+    colors = numbered("jeans", 200)
+    list_products(colors, CHART)
+    in_shop("update purchase set product_id = 'jeans' || shopper_id::int / 4 % 200 where product_id = 'jeans'")
+    autovacuum(["purchase"])
+    put_cut("jeans", CHART, colors)
+    put_cut("tight", CHART, ["p7", "p1999"])
+    after = show_time("the best seller in 200 colors", lambda: ask_size("1", "jeans0"))
     assert after == before | {"cut_id": "jeans"}, after
-    report = timed("the cuts' report", lambda: call("merchandiser", "GET", "/reports/cuts-run-small"))
+    report = show_time("the cuts' report", REPORTS["cuts-run-small"])
     assert [item["cut_id"] for item in report["items"]] == ["tight"], report
 
     with ThreadPoolExecutor(24) as pool:
         rush = [pool.submit(ask_size, "1", color) for color in colors[:24]]
-        timed("five other pages, in a rush on its colors", lambda: [ask_size("1", "p1900") for _ in range(5)])
+        show_time("five other pages, in a rush on its colors", lambda: [ask_size("1", "p1900") for _ in range(5)])
         assert all(page.result() == after for page in rush)
 
 
@@ -175,36 +170,28 @@ def huge_accounts():
     """A firm buys its uniforms under one id, and the tills put every walk-in sale under another.
     A hotel is the only buyer of its robe."""
     before = ask_size("1", "p1800")
-    call("merchandiser", "PUT", "/products/robe", {"name": "Robe", "brand": "Acme", "sizes": ["M", "L"]})
-    psql("""
-      insert into purchase
-      select 'firm' || n, 'firm', case n when 0 then 'tee' else 'p1800' end, '1', false,
-        '2020-01-01', '2020-01-31'
-      from generate_series(0, 30000) n;
-      insert into purchase
-      select 'till' || n, 'walk-in', 'p' || 1 + n % 1500, '2', false, '2020-01-01', '2020-01-31'
-      from generate_series(1, 250000) n;
-      insert into purchase
-      select 'robe' || n, 'hotel', 'robe', case n when 1 then 'M' else 'L' end, false,
-        timestamptz '2020-01-01' - n * interval '1 minute', '2020-01-31'
-      from generate_series(1, 100000) n;
-      vacuum analyze purchase;
-    """)
-    answer = timed("a page for a huge account", lambda: ask_size("walk-in", "jeans"))
+    list_products(["robe"], ["M", "L"])
+    sell(30_001, "'firm'", "case n when 0 then 'tee' else 'p1800' end", size="'1'")
+    sell(250_000, "'walk-in'", "'p' || 1 + n % 1500", size="'2'")
+    sell(100_000, "'hotel'", "'robe'", size="case n when 0 then 'M' else 'L' end",
+         purchased_at="timestamptz '2020-01-01' - n * interval '1 minute'")
+    autovacuum(["purchase"])
+    answer = show_time("a page for a huge account", lambda: ask_size("walk-in", "jeans"))
     assert answer["size"] == "2", answer
-    answer = timed("a product that was bought in bulk", lambda: ask_size("1", "p1800"))
+    answer = show_time("a product that was bought in bulk", lambda: ask_size("1", "p1800"))
     assert answer["voters"] == before["voters"] + 1, answer
-    answer = timed("a page for its only buyer, who kept 100,000", lambda: ask_size("hotel", "robe"))
+    answer = show_time("a page for its only buyer, who kept 100,000", lambda: ask_size("hotel", "robe"))
     assert (answer["size"], answer["based_on"], answer["voters"]) == ("M", "own_purchase", 0), answer
 
 
-with server():
-    largest_requests()
-    racing_versions()
-    racing_cuts()
-    large_shop()
+with new_tables():
+    with shop_server():
+        largest_requests()
+        racing_versions()
+        racing_cuts()
+        large_shop()
 
-# Postgres plans a statement's first few runs on a connection in another way than the rest.
-with server():
-    huge_accounts()
-    best_seller_in_colors()
+    # Postgres plans a statement's first few runs on a connection in another way than the rest.
+    with shop_server():
+        huge_accounts()
+        best_seller_in_colors()

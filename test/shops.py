@@ -19,16 +19,27 @@ def in_shop(statements):
     psql(f"set search_path = shop; select setseed(0); {statements}")
 
 
+def shop_server(**postgres_settings):
+    return server(schema="shop", **postgres_settings)
+
+
 @contextmanager
-def new_shop(**postgres_settings):
-    """Runs the server on new tables, which Postgres only looks at when `autovacuum` says so."""
+def new_tables():
+    """Makes a shop's tables, which Postgres only looks at when `autovacuum` or `analyze` says so."""
     psql("create schema shop")
     try:
-        with server(schema="shop", **postgres_settings):
+        with shop_server():  # It creates the tables.
             in_shop("".join(f"alter table {table} set (autovacuum_enabled = off);" for table in TABLES))
-            yield
+        yield
     finally:
         psql("set client_min_messages = warning; drop schema shop cascade")
+
+
+@contextmanager
+def new_shop(**postgres_settings):
+    """Runs one server on new tables."""
+    with new_tables(), shop_server(**postgres_settings):
+        yield
 
 
 def autovacuum(tables=TABLES):
@@ -36,25 +47,32 @@ def autovacuum(tables=TABLES):
     in_shop(f"vacuum analyze {', '.join(tables)}")
 
 
+def analyze(tables):
+    """Refreshes only the statistics, so a read by index still has to visit each row."""
+    in_shop(f"analyze {', '.join(tables)}")
+
+
 def numbered(prefix, count):
     return [f"{prefix}{n}" for n in range(count)]
 
 
-def list_products(ids):
+def list_products(ids, sizes=SIZES):
     in_shop(f"""
       insert into product select id, id, 'Acme' from unnest(array{ids}) id;
       insert into size select id, label, position
-      from unnest(array{ids}) id, unnest(array{SIZES}) with ordinality chart (label, position);
+      from unnest(array{ids}) id, unnest(array{sizes}) with ordinality chart (label, position);
     """)
 
 
-def sell(count, shopper, product, reason="null", is_gift="false", window_closes_at="'2020-01-31'"):
-    """Records purchases in M. The other arguments are SQL, in which n counts from 0."""
+def sell(count, shopper, product, reason="null", size="'M'", is_gift="false",
+         purchased_at="'2020-01-01'", window_closes_at="'2020-01-31'"):
+    """Records that many purchases. The other arguments are SQL, in which n counts from 0. Those after
+    `shopper` and `product` can also use these two by name."""
     in_shop(f"""
       insert into purchase
-      select (select count(*) from purchase) + n, {shopper}, {product}, 'M', {is_gift},
-        '2020-01-01', {window_closes_at}, {reason}
-      from generate_series(0, {count - 1}) n
+      select (select count(*) from purchase) + n, shopper, product, {size}, {is_gift},
+        {purchased_at}, {window_closes_at}, {reason}
+      from (select n, {shopper} as shopper, {product} as product from generate_series(0, {count - 1}) n) sale
     """)
 
 
@@ -73,12 +91,12 @@ def rush(count, read):
         return list(pool.map(lambda _: read(), range(count)))
 
 
-def within(limit, what, read):
-    """Checks that a read can be done in that many seconds, and returns its reply. It tries for long
-    enough to outlast another script's rush."""
+def within(limit, what, read, may_retry=True):
+    """Checks that a read can be done in that many seconds, and returns its reply. If it may retry, it
+    does so for long enough to outlast another script's rush."""
     deadline = time.monotonic() + 20
-    reply, seconds = best_of(2, read)
-    while seconds >= limit and time.monotonic() < deadline:
+    reply, seconds = best_of(2 if may_retry else 1, read)
+    while may_retry and seconds >= limit and time.monotonic() < deadline:
         reply, seconds = best_of(2, read)
     what += f" took {seconds:.3f} s, and may take {limit:.3f} s"
     print(what, flush=True)

@@ -1,10 +1,14 @@
 """Builds shops in bulk and times their reads, for the scripts that test speed."""
+import os
 import time
 from concurrent.futures import ThreadPoolExecutor
 from contextlib import contextmanager
 from functools import partial
 
 from harness import call, psql, server
+
+# The number in a large shop. README.md's timings are for 2,000,000.
+PURCHASES = int(os.environ.get("PURCHASES", 400_000))
 
 CATALOG = ["product", "size", "cut", "cut_member"]
 TABLES = CATALOG + ["purchase"]
@@ -19,27 +23,33 @@ def in_shop(statements):
     psql(f"set search_path = shop; select setseed(0); {statements}")
 
 
-def shop_server(**postgres_settings):
-    return server(schema="shop", **postgres_settings)
-
-
 @contextmanager
-def new_tables():
-    """Makes a shop's tables, which Postgres only looks at when `autovacuum` or `analyze` says so."""
+def new_schema():
     psql("create schema shop")
     try:
-        with shop_server():  # It creates the tables.
-            in_shop("".join(f"alter table {table} set (autovacuum_enabled = off);" for table in TABLES))
         yield
     finally:
         psql("set client_min_messages = warning; drop schema shop cascade")
 
 
 @contextmanager
+def shop_server(**postgres_settings):
+    """Runs the server in that schema, whose tables Postgres only looks at when a script says so."""
+    with server(schema="shop", **postgres_settings):
+        in_shop("".join(f"alter table {table} set (autovacuum_enabled = off);" for table in TABLES))
+        yield
+
+
+@contextmanager
 def new_shop(**postgres_settings):
     """Runs one server on new tables."""
-    with new_tables(), shop_server(**postgres_settings):
+    with new_schema(), shop_server(**postgres_settings):
         yield
+
+
+def new_large_shop(purchases=PURCHASES):
+    """With that many purchases, Postgres compiles the statements that it would with two million."""
+    return new_shop(jit_above_cost=purchases // 20)
 
 
 def autovacuum(tables=TABLES):
@@ -76,13 +86,15 @@ def sell(count, shopper, product, reason="null", size="'M'", is_gift="false",
     """)
 
 
-def best_of(tries, read):
+def best_of(tries, read, good_enough=0):
     """Returns a reply and its shortest time, in seconds. Other scripts share the machine."""
     times = []
     for _ in range(tries):
         start = time.monotonic()
         reply = read()
         times.append(time.monotonic() - start)
+        if times[-1] < good_enough:
+            break
     return reply, min(times)
 
 
@@ -106,10 +118,11 @@ def within(limit, what, read, may_retry=True):
 
 def compare_with_analyzed(shop, reads):
     """Checks that fresh statistics change no read's reply, nor its time by much. Returns the replies."""
-    stale = {name: best_of(2, read) for name, read in reads.items()}
+    stale = {name: best_of(2, read, good_enough=1) for name, read in reads.items()}
     autovacuum()
     for name, (reply, seconds) in stale.items():
-        fresh_reply, fresh = best_of(2, reads[name])
+        # Under a second passes whatever the fresh time is, so that needs no second try either.
+        fresh_reply, fresh = best_of(1 if seconds < 1 else 2, reads[name])
         what = f"{shop}: {name} took {seconds:.3f} s, and {fresh:.3f} s once analyzed"
         print(what, flush=True)
         assert reply == fresh_reply, (what, reply, fresh_reply)

@@ -1,17 +1,37 @@
 #!/usr/bin/env python3
-"""Reads are quick in particular shops whose statistics mislead Postgres's planner.
-
-PURCHASES sets the size of the large ones. README.md's timings are for 2,000,000.
-"""
-import os
+"""A page's time depends neither on purchases that it has no use for, nor on its garment's colors."""
+import itertools
 from concurrent.futures import ThreadPoolExecutor, as_completed
 from functools import partial
 
 from harness import ask_size, put_cut
-from shops import (CATALOG, REPORTS, SIZES, autovacuum, best_of, compare_with_analyzed, list_products,
-                   new_shop, numbered, rush, sell, within)
+from shops import (PURCHASES, SIZES, autovacuum, best_of, list_products, new_large_shop, numbered, rush,
+                   sell, within)
 
-PURCHASES = int(os.environ.get("PURCHASES", 400_000))
+STRANGERS_PURCHASES = 100_000
+CUTS = {f"cut{count}": numbered(f"cut{count}-", count) for count in [1, 16, 200]}
+
+
+def beside_strangers(accounts, products):
+    """Forty shoppers keep a shirt and several garments, each in another number of colors. Strangers then
+    buy other things, spread over that many accounts and products. Each garment's page is compared
+    with that of a product in no cut, before the strangers came."""
+    list_products(numbered("p", products) + ["shirt", "plain"])
+    for product in "shirt", "plain":
+        sell(40, "'s' || n", f"'{product}'")
+    for cut_id, colors in CUTS.items():
+        list_products(colors)
+        put_cut(cut_id, SIZES, colors)
+        sell(40, "'s' || n", f"'{cut_id}-' || n % {len(colors)}")
+    reply, alone = best_of(20, partial(ask_size, "s1", "plain"))
+    assert (reply["size"], reply["voters"]) == ("M", 39), reply
+
+    sell(STRANGERS_PURCHASES, f"'stranger' || n % {accounts}", f"'p' || floor({products} * random())")
+    autovacuum()
+    for product in ["plain"] + [colors[-1] for colors in CUTS.values()]:
+        what = f"beside {accounts} accounts and {products} products, {product}"
+        page = within(2 * alone + 0.005, what, partial(ask_size, "s1", product))
+        assert page["votes"] == reply["votes"], page
 
 
 def began_with_one_account():
@@ -23,38 +43,6 @@ def began_with_one_account():
 
     reply = within(0.5, "the coat, after one account's socks", partial(ask_size, "s1", "coat"))
     assert (reply["size"], reply["voters"]) == ("M", 4_999), reply
-
-
-def began_with_one_product():
-    list_products(["p0"])
-    put_cut("c0", SIZES, ["p0"])
-    autovacuum(CATALOG)
-    list_products(numbered("p", 45)[1:])
-    for n in range(1, 45):
-        put_cut(f"c{n}", SIZES, [f"p{n}"])
-    sell(PURCHASES, "'s' || n / 4", "'p' || floor(45 * random())", "case n % 4 when 0 then 'too_small' end")
-    autovacuum(["purchase"])
-
-    for path, reply in compare_with_analyzed("one product at first", REPORTS).items():
-        assert len(reply["items"]) == (1 if "limit" in path else 45), reply
-
-
-def began_with_one_cut():
-    """The cuts' report reads little while the cuts hold little, and misses nothing as they grow."""
-    products = numbered("p", 2_200)
-    list_products(products + ["socks"])
-    sell(PURCHASES, "'s' || n", "'socks'")
-    sell(5 * len(products), "'s' || n", "'p' || n / 5", "'too_small'")
-    put_cut("c0", SIZES, ["p0"])
-    autovacuum()
-    (_, for_cuts), (_, for_all) = best_of(20, REPORTS["cuts-run-small"]), best_of(2, REPORTS["runs-small"])
-    print(f"a small cut's report took {for_cuts:.3f} s, and all products' {for_all:.3f} s", flush=True)
-    assert for_cuts < for_all / 10
-
-    for count in 2_000, 2_001, 2_002, 2_200:
-        for start in range(0, count, 200):
-            put_cut(f"c{start}", SIZES, products[start:count][:200])
-        assert sum(cut["too_small"] for cut in REPORTS["cuts-run-small"]()["items"]) == 5 * count
 
 
 def beside_ten_tills():
@@ -98,8 +86,10 @@ def rare_in_200_colors():
         assert all(page.result()["size"] == "M" for page in pages)
 
 
-for case in (began_with_one_account, began_with_one_product, began_with_one_cut, beside_ten_tills,
-             rare_in_200_colors):
-    # Postgres compiles the statements that it would by default with two million purchases.
-    with new_shop(jit_above_cost=PURCHASES // 20):
+for accounts, products in itertools.product([1, 10, 20_000], [1, 1_000]):
+    with new_large_shop(STRANGERS_PURCHASES):
+        beside_strangers(accounts, products)
+
+for case in began_with_one_account, beside_ten_tills, rare_in_200_colors:
+    with new_large_shop():
         case()

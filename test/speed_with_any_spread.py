@@ -8,7 +8,7 @@ import itertools
 from functools import partial
 
 from harness import ask_size, put_cut
-from shops import REPORTS, analyze, in_shop, list_products, new_tables, numbered, sell, shop_server, within
+from shops import REPORTS, analyze, in_shop, list_products, new_schema, numbered, sell, shop_server, within
 
 PURCHASES = 27_000
 REGULARS = 3_000
@@ -56,8 +56,9 @@ for is_spread in itertools.product([False, True], repeat=3):
         continue
     side = round(PURCHASES ** (1 / sum(is_spread)))
     shape = [side if spread else 1 for spread in is_spread]
-    with new_tables():
-        fill_shop(*shape)
+    with new_schema():
+        with shop_server():  # It creates the tables.
+            fill_shop(*shape)
 
         # Postgres may use either kind of plan. With little memory, it plans as for a far larger shop.
         for plans in "force_custom_plan", "force_generic_plan":

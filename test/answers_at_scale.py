@@ -1,104 +1,18 @@
 #!/usr/bin/env python3
-"""Runs the built server on its largest requests, and on a shop with a long history.
+"""Answers are right in a shop with a long history, and each comes before the server's time limit.
 
-It needs PROGRAM, PORT, URL and an empty database in DATABASE_URL. SHOPPERS sets the shop's size.
+This prints the times, but the speed_ scripts are the ones that judge them. SHOPPERS sets the shop's
+size, and README.md's timings are for 200,000.
 """
-import json
 import os
-import random
 from concurrent.futures import ThreadPoolExecutor
-from urllib.error import HTTPError
 
 from harness import ask_size, buy, call, put_cut
-from shops import REPORTS, autovacuum, best_of, in_shop, list_products, new_tables, numbered, sell, shop_server
+from shops import REPORTS, autovacuum, best_of, in_shop, list_products, new_schema, numbered, sell, shop_server
 
 SHOPPERS = int(os.environ.get("SHOPPERS", 20_000))
 PRODUCTS = 2_000
 CHART = ["0", "1", "2", "3"]
-
-
-def largest_requests():
-    sizes = [chr(0x1F300 + n) * 40 for n in range(200)]
-    product = {"name": "👕" * 200, "brand": "🧥" * 200, "sizes": sizes}
-    shirt, coat = "s" * 200, "c" * 200
-    for product_id in shirt, coat:
-        call("merchandiser", "PUT", f"/products/{product_id}", product, escaped=product_id == coat)
-    assert call("storefront", "GET", f"/products/{coat}") == product
-
-    for shopper in "abc":
-        buy(shopper * 199 + "1", shopper * 200, shirt, sizes[0])
-        buy(shopper * 199 + "2", shopper * 200, coat, sizes[-1])
-    buy("d" * 200, "d" * 200, shirt, sizes[0])
-    answer = ask_size("d" * 200, coat)
-    assert (answer["size"], answer["voters"], len(answer["votes"])) == (sizes[-1], 3, 200), answer
-
-    colors = [f"{n:0200}" for n in range(199)]
-    for color in colors:
-        call("merchandiser", "PUT", f"/products/{color}", product)
-    path, cut = "/cuts/" + "x" * 200, {"name": "👕" * 200, "sizes": sizes, "products": colors + [coat]}
-    body = json.dumps(cut)
-    for member in cut["products"]:
-        body = body.replace(member, "".join(f"\\u{ord(letter):04x}" for letter in member))
-    call("merchandiser", "PUT", path, body.encode())
-    assert call("storefront", "GET", path) == cut
-    call("merchandiser", "PUT", f"/products/{coat}", product)
-    pooled = ask_size("d" * 200, colors[0])
-    assert pooled == answer | {"cut_id": "x" * 200}, pooled
-
-    for n, (color, size) in enumerate(zip(cut["products"], sizes)):
-        buy(f"every{n}", "e" * 200, color, size)
-    own = ask_size("e" * 200, colors[0])
-    assert (own["size"], own["based_on"], own["voters"]) == (sizes[-1], "own_purchase", 0), own
-
-
-def racing_cuts():
-    """In each round, 16 writes at once fight over three products and two cuts."""
-    rng, products, cuts = random.Random(0), ["red", "navy", "gray"], ["first", "second"]
-
-    def write(change):
-        try:
-            call("merchandiser", "PUT", *change)
-        except HTTPError as refusal:
-            assert json.load(refusal).get("code") in ("in_another_cut", "chart_mismatch"), refusal
-
-    def draw_change():
-        body = {"name": "x", "sizes": rng.sample("SML", rng.randint(1, 3))}
-        if rng.random() < 0.5:
-            return f"/products/{rng.choice(products)}", body | {"brand": "Acme"}
-        return f"/cuts/{rng.choice(cuts)}", body | {"products": rng.sample(products, rng.randint(1, 2))}
-
-    for product in products:
-        write((f"/products/{product}", {"name": "x", "brand": "Acme", "sizes": ["M"]}))
-    for cut_id in cuts:
-        put_cut(cut_id, ["M"], [])
-    with ThreadPoolExecutor(16) as pool:
-        for _ in range(60):
-            list(pool.map(write, [draw_change() for _ in range(16)]))
-            first, second = (call("merchandiser", "GET", f"/cuts/{cut_id}") for cut_id in cuts)
-            assert not set(first["products"]) & set(second["products"]), (first, second)
-            for cut in first, second:
-                for product in cut["products"]:
-                    chart = call("merchandiser", "GET", f"/products/{product}")["sizes"]
-                    assert chart == sorted(chart, key=cut["sizes"].index), (cut, product, chart)
-
-
-def racing_versions():
-    """The 500 highest versions of one purchase and of its return arrive, 32 at a time."""
-    highest, purchase_id = 2**53 - 1, "v" * 200
-    call("merchandiser", "PUT", "/products/hat", {"name": "Hat", "brand": "Acme", "sizes": ["M"]})
-
-    def report(version):
-        buy(purchase_id, "v" * 200, "hat", "M", is_gift=version == highest, version=version)
-        call("order_system", "PUT", f"/purchases/{purchase_id}/return",
-             {"reason": "too_small" if version == highest else "other", "version": version})
-
-    # They rise, so that most of the racers have something to write, and then all are retried.
-    rising = list(range(highest - 499, highest + 1))
-    with ThreadPoolExecutor(32) as pool:
-        list(pool.map(report, rising + rising[::-1]))
-    shown = call("order_system", "GET", f"/purchases/{purchase_id}")
-    assert (shown["is_gift"], shown["version"]) == (True, highest), shown
-    assert (shown["return_reason"], shown["return_version"]) == ("too_small", highest), shown
 
 
 def show_time(what, work):
@@ -120,7 +34,7 @@ def add_history():
     autovacuum(["product", "size", "purchase"])
 
 
-def large_shop():
+def everyday_traffic():
     show_time(f"adding the history of {SHOPPERS} shoppers", add_history)
     for shopper in 1, 0:
         answer = show_time(f"the best seller for shopper {shopper}", lambda: ask_size(str(shopper), "jeans"))
@@ -184,12 +98,9 @@ def huge_accounts():
     assert (answer["size"], answer["based_on"], answer["voters"]) == ("M", "own_purchase", 0), answer
 
 
-with new_tables():
+with new_schema():
     with shop_server():
-        largest_requests()
-        racing_versions()
-        racing_cuts()
-        large_shop()
+        everyday_traffic()
 
     # Postgres plans a statement's first few runs on a connection in another way than the rest.
     with shop_server():

@@ -1,21 +1,45 @@
 # Sizes From What You Kept
 
-An HTTP service on Postgres that recommends a clothing size, by finding shoppers who kept the same
-garments in the same sizes and seeing which size of this one they kept.
+A medium in one brand is a large in another. This service tells a retailer's shoppers which size to
+order, by finding others who kept the same garments in the same sizes, and seeing which size of this
+one they kept. It also reports which products run small. It speaks HTTP, keeps its data in Postgres,
+and has three kinds of caller:
+
+- **Merchandisers** are the staff who look after the catalog. They list the products and their sizes,
+  and read the reports.
+- **The order system** records each purchase with its return window, and each return with its reason.
+- **The storefront** is the retailer's web server. It asks for a size when it shows a product's page.
 
 ## Running it
 
-Build it with `stet release`. Each kind of caller has its own list of `name:token` pairs, separated
-by commas, and sends its token as a bearer token. The server creates its tables when it starts.
+You need Stet, openssl, curl 7.82 or later, and Postgres 14 or later. The examples on this page build on
+each other, so run them in order, in one shell, from the project's folder.
 
+First make the database. If your Postgres asks for a user and a password, put them in the address, as in
+`postgres://user:password@localhost/sizes`.
+
+    createdb sizes
     export DATABASE_URL=postgres://localhost/sizes
+
+Then build the server and start it, which creates its tables. Each kind of caller has its own list of
+`name:token` pairs, separated by commas, and sends its token as a bearer token. The last line waits until
+the server is ready.
+
+    stet build
     M=$(openssl rand -hex 16) O=$(openssl rand -hex 16) S=$(openssl rand -hex 16)
-    MERCHANDISER_TOKENS=mia:$M ORDER_SYSTEM_TOKENS=orders:$O STOREFRONT_TOKENS=web:$S out/main &
+    export MERCHANDISER_TOKENS=mia:$M ORDER_SYSTEM_TOKENS=orders:$O STOREFRONT_TOKENS=web:$S
+    tmp/main 2> server.log &
+    curl -s --retry 5 --retry-connrefused 127.0.0.1:8080/healthz; echo
 
-It listens on 127.0.0.1:8080, or on `HOST` and `PORT`. `HOSTS` lists the names that it answers to.
-Here four shoppers keep a shirt in M, three of them keep a coat in L, and the fourth asks about it:
+It listens on 127.0.0.1:8080, or on `HOST` and `PORT`. To deploy it, build out/main with `stet release`,
+and set `HOSTS` to the names that it answers to.
 
-    put() { curl -X PUT "127.0.0.1:8080$2" -H "Authorization: Bearer $1" --json "$3"; }
+Now ask for a size. Here four shoppers keep a shirt in M, and three of them keep a coat in L. The fourth,
+Ann, looks at the coat:
+
+    get() { curl -sS "127.0.0.1:8080$2" -H "Authorization: Bearer $1"; echo; }
+    put() { curl -sS -X PUT "127.0.0.1:8080$2" -H "Authorization: Bearer $1" --json "$3"; }
+    ask() { get $S "/products/$2/recommendation?shopper_id=$1"; }
     buy() { put $O /purchases/$1-$2 '{"shopper_id": "'$1'", "product_id": "'$2'", "size": "'$3'",
       "is_gift": false, "purchased_at": "2026-10-01T12:00:00Z",
       "window_closes_at": "2026-10-31T12:00:00Z"}'; }
@@ -24,7 +48,7 @@ Here four shoppers keep a shirt in M, three of them keep a coat in L, and the fo
     put $M /products/coat '{"name": "Pea coat", "brand": "Nord", "sizes": ["M", "L"]}'
     for name in ann bo cy di; do buy $name shirt M; done
     for name in bo cy di; do buy $name coat L; done
-    curl "127.0.0.1:8080/products/coat/recommendation?shopper_id=ann" -H "Authorization: Bearer $S"
+    ask ann coat
 
 The reply is:
 
@@ -32,13 +56,78 @@ The reply is:
       {"size":"M","kept":0,"too_small":0,"too_large":0},
       {"size":"L","kept":3,"too_small":0,"too_large":0}]}
 
+## How a size is chosen
+
+A **garment** is one product, unless a merchandiser has put it in a [cut](#cuts) with others that fit
+alike. Then it's the whole cut. A garment's **chart** lists its sizes, with the smallest first.
+
+1. A purchase is **kept** once its window has closed, if it wasn't a gift and wasn't returned.
+2. Another shopper is **comparable** if, of the other garments that both kept, they kept most in the
+   same size.
+3. Each of those who has an outcome with this garment has **one vote**: the size that they last
+   kept, or if they kept none, the size that they last returned for its fit.
+4. A return as too small speaks against that size and the smaller ones, and one as too large against
+   that size and the larger ones. A size is **supported** if at least three voters kept it, and
+   fewer spoke against it than kept it.
+5. The shopper's own returns of this garment **rule out** every size that they speak against.
+6. Of the supported sizes that are left, the one that most voters kept wins. It's withheld unless it
+   has at least **a tenth** as many keepers as each supported size, including those that were ruled
+   out. It's also withheld if it came back too small as the shopper's gift, or this product isn't made
+   in it. No other size takes its place.
+7. If no size has three keepers, the shopper gets the size that they **last kept** of this garment, in
+   any of its products. That goes by `purchased_at`, and of several bought at the same moment, it's the
+   largest on the garment's chart. It's withheld if their returns rule it out, it came back too small
+   as their gift, or this product isn't made in it, and no earlier size takes its place.
+
+Only a size from step 7 comes with `"based_on": "own_purchase"`, so that the page can say "You kept
+this size before". A shopper never votes on their own size. So Bo has only two voters for the coat, and
+gets the size that he kept:
+
+    ask bo coat
+
+The reply is:
+
+    {"size":"L","why_not":null,"based_on":"own_purchase","voters":2,"votes":[
+      {"size":"M","kept":0,"too_small":0,"too_large":0},
+      {"size":"L","kept":2,"too_small":0,"too_large":0}]}
+
+If no step gives a size, `size` is null, and `why_not` says why:
+
+- It's `too_few_votes` if no size has three keepers.
+- It's `ruled_out` if the shopper's own returns leave no supported size, or if the winner lacks that tenth
+  or came back too small as their gift.
+- It's `not_made` if the winner would be given, but this product isn't made in it.
+- It's `no_agreement` if the votes tie or conflict.
+
+A voter's return counts at once, as an early warning, while a keep waits for its window. So a burst of
+sales can change or withhold an answer for a while. If five kept M and three kept L, and then 50 buy M
+and five return it as too small, the answer is L until their windows close.
+
+NOTES.md has the smaller rules.
+
+## What runs small
+
+A merchandiser can list the products that many buyers found too small. Here five more shoppers buy the
+coat and send it back:
+
+    for name in ed flo gus hal ida; do
+      buy $name coat M
+      put $O /purchases/$name-coat/return '{"reason": "too_tight"}'
+    done
+    get $M /reports/runs-small
+
+The reply is:
+
+    {"items":[{"product_id":"coat","name":"Pea coat","brand":"Nord",
+      "buyers":8,"too_small":5,"too_large":0,"percent_too_small":62}]}
+
 ## Routes
 
 | Route | Caller | What it does |
 |-|-|-|
 | `PUT /products/:id` | Merchandiser | Sets a product's `name`, `brand` and `sizes`, smallest first |
 | `GET /products/:id` | Any of the three | Shows those |
-| `PUT /cuts/:id` | Merchandiser | Sets a cut's `name`, `sizes` and `products`, as below |
+| `PUT /cuts/:id` | Merchandiser | Sets a cut's `name`, `sizes` and `products` |
 | `GET /cuts/:id` | Any of the three | Shows those |
 | `PUT /purchases/:id` | Order system | Records the purchase of one garment, as above |
 | `PUT /purchases/:id/return` | Order system | Records its return, as in `{"reason": "too_tight"}` |
@@ -62,7 +151,7 @@ coat above is joined by a red one, which nobody has bought:
 
     put $M /products/red '{"name": "Red pea coat", "brand": "Nord", "sizes": ["M", "L", "XL"]}'
     put $M /cuts/pea '{"name": "Pea coat", "sizes": ["M", "L", "XL"], "products": ["coat", "red"]}'
-    curl "127.0.0.1:8080/products/red/recommendation?shopper_id=ann" -H "Authorization: Bearer $S"
+    ask ann red
 
 The reply is:
 
@@ -85,22 +174,30 @@ names a product at fault:
 match. A purchase needs a size from its own product's chart. A build from before cuts ignores them, so
 upgrade every copy of the server before making one.
 
-## Numbering reports
+## Versions
 
-A purchase and its return each take an optional `version`, a whole number from 1 to 9007199254740991.
-Null is the same as leaving it out, and anything else gets 400. The two are numbered separately, and
-numbers may be skipped. Here ann's reason is corrected, and then a late retry arrives. All get 204,
-and ann gets `ruled_out`:
+The order system can number what it sends, so that a late retry can't undo a correction. A purchase and
+its return each take an optional `version`, a whole number from 1 to 9007199254740991. Null is the same
+as leaving it out, and anything else gets 400. The two are numbered separately, and numbers may be
+skipped. Here Ann's reason is corrected, and then a late retry arrives:
 
     buy ann coat L
     put $O /purchases/ann-coat/return '{"reason": "other", "version": 1}'
     put $O /purchases/ann-coat/return '{"reason": "too_small", "version": 2}'
     put $O /purchases/ann-coat/return '{"reason": "other", "version": 1}'
+    ask ann coat
 
-Until a version is stored, any report takes effect, so even version 1 replaces a report that had none.
+Each PUT gets 204, and the correction stands, so she isn't offered L again:
+
+    {"size":null,"why_not":"ruled_out","voters":3,"votes":[
+      {"size":"M","kept":0,"too_small":0,"too_large":0},
+      {"size":"L","kept":3,"too_small":0,"too_large":0},
+      {"size":"XL","kept":0,"too_small":0,"too_large":0}],"cut_id":"pea"}
+
+Until a version is stored, any PUT takes effect, so even version 1 replaces one that had none.
 After that:
 
-| The report's version | Reply | Effect |
+| The PUT's version | Reply | Effect |
 |-|-|-|
 | Higher | 204 | It's stored, with its version |
 | Lower | 204 | None |
@@ -108,47 +205,8 @@ After that:
 | The same, with anything else | 409 `version_reused` | None |
 | None | 409 `version_needed` | None |
 
-The other refusals, such as 409 `id_taken`, come first whatever the version. A refused report stores
+The other refusals, such as 409 `id_taken`, come first whatever the version. A refused PUT stores
 nothing, not even its version.
-
-## How a size is chosen
-
-A **garment** is a whole cut, with the cut's chart, or a product that's in no cut.
-
-1. A purchase is **kept** once its window has closed, if it wasn't a gift and wasn't returned.
-2. Another shopper is **comparable** if, of the other garments that both kept, they kept most in the
-   same size.
-3. Each of those who has an outcome with this garment has **one vote**: the size that they last
-   kept, or if they kept none, the size that they last returned for its fit.
-4. A return as too small speaks against that size and the smaller ones, and one as too large against
-   that size and the larger ones. A size is **supported** if at least three voters kept it, and
-   fewer spoke against it than kept it.
-5. The shopper's own returns of this garment **rule out** every size that they speak against.
-6. Of the supported sizes that are left, the one that most voters kept wins. It's withheld unless it
-   has at least **a tenth** as many keepers as each supported size, including those that were ruled
-   out, and no other size takes its place.
-7. If no size has three keepers, the shopper gets the size that they **last kept** of this garment, in
-   any of its products. That goes by `purchased_at`, and of several bought at the same moment, it's the
-   largest on the garment's chart. It's withheld if their returns rule it out, it came back too small
-   as their gift, or this product isn't made in it, and no earlier size takes its place.
-
-Only a size from step 7 comes with `"based_on": "own_purchase"`, so that the page can say "You kept
-this size before". The shopper still isn't one of the voters. Above, bo kept the coat in L, so for the
-red one he gets:
-
-    {"size":"L","why_not":null,"based_on":"own_purchase","voters":2,"votes":[
-      {"size":"M","kept":0,"too_small":0,"too_large":0},
-      {"size":"L","kept":2,"too_small":0,"too_large":0},
-      {"size":"XL","kept":0,"too_small":0,"too_large":0}],"cut_id":"pea"}
-
-If no step gives a size, `size` is null, and `why_not` is `too_few_votes` if no size has three keepers,
-`ruled_out` if the shopper's own returns leave no supported size, or the winner lacks that tenth or came
-back too small as their gift, `not_made` if the winner would be given but this product isn't made in it,
-or `no_agreement` if the votes tie or conflict. NOTES.md has the smaller rules.
-
-A voter's return counts at once, as an early warning, while a keep waits for its window. So a burst of
-sales can change or withhold an answer for a while. If five kept M and three kept L, and then 50 buy M
-and five return it as too small, the answer is L until their windows close.
 
 ## Limits
 
@@ -157,6 +215,7 @@ and five return it as too small, the answer is L until their windows close.
 - An id in a path, which is a product's, a cut's or a purchase's, has no slashes. Even %2F gets 400.
 - Counts are exact and fresh, with no sample and no old answer. So four cores give about two answers
   a second for a product with 200,000 buyers, and a request that waits too long gets 503.
+- A rush on one garment doesn't hold up the other pages, but a rush on several best sellers at once does.
 - A shopper's id must be one person's. A till's shared account has kept every size, so it can vote for
   anyone.
 - Writes stay clear of slow reads only if `SQL_POOL`, the number of connections, is at least 4. It's 16
@@ -167,74 +226,44 @@ and five return it as too small, the answer is L until their windows close.
 
 ## What's proved, and what's tested
 
-**Proved of the choice** (steps 4 to 7, in src/sizing.stet). It's given the garment's chart, the votes,
-the sizes that the product is made in, and what the shopper kept and returned. These rules hold for
-whatever it's given. That it's given the right facts is only tested.
-- A shopper is never offered a size that they bought for themselves and returned for its fit. Nor are
-  they offered a smaller one if it was too small, or a larger one if it was too large.
-- They're never offered a size that came back too small as their gift, nor one that the product isn't
-  made in. Either can withhold a size, but can't lead to another.
-- A size from the votes was kept by at least three voters, and fewer spoke against it than kept it.
-- Whatever the shopper sent back, it has at least a tenth as many keepers as each supported size.
-- Of the supported sizes that aren't ruled out, the one with the most keepers wins. If there's a tie,
-  or none is left, the votes give no size.
-- A reply has `based_on` just when step 7 gives its size, which is then the one that the shopper last
-  kept. Step 7 changes no answer but `too_few_votes`.
-- `why_not` is as described above, the votes are passed on unchanged, and `voters` is their total.
+**The choice of a size is proved.** Given the votes, the product's sizes and what the shopper kept and
+returned, src/sizing.stet always follows steps 4 to 7, with the right `based_on`, `why_not` and counts.
+Its claims share no helper or threshold with the code. So, whatever facts it's given:
 
-The claims for these share no helper or threshold with the code.
+- A shopper is never offered a size that their returns rule out, one that came back too small as their
+  gift, or one that the product isn't made in.
+- A size from the votes has at least three keepers, more keepers than voters against it, and at least a
+  tenth as many keepers as each supported size.
+- A shopper is only told that they kept a size if it's the one that they last kept, and that changes no
+  answer but `too_few_votes`.
 
-**Proved of the routes:**
-- The recommendation's handler has the votes counted for this shopper and product, hands the count to
-  that choice, and returns the choice unchanged. It asks for returns of the garment that it counted.
-- Each of the three role checks lets in its own role and no other. Which role a token has, and which
-  check a route asks for, are only tested.
-- The compiler checks that only the four PUT handlers write to the database, apart from migrations.
-- Whatever their ids, no two garments' queues have the same key, and none has the key of one of the
-  server's own. That a page waits in the right queue, and how long, are only tested.
+**A few things around the choice are proved too.** The page's handler gives it the votes that were read
+for this shopper and product, and returns its answer unchanged. Each role check lets in its own role and
+no other. Only the four PUT handlers and the migrations write to the database. No two of the queues that
+reads wait in have the same key.
 
-**The proofs leave out** the SQL, the code that runs it and turns its rows into those facts, and the
-JSON that's sent. They don't rule out a panic. Each statement is checked against the schema.
+**The proofs stop there.** They don't show that the choice is given the right facts, and they don't rule
+out a panic. They leave out the SQL, the code that runs it and reads its rows, and the JSON that's sent.
 
-**Only tested**, on a real Postgres:
-- Finding the shopper's returns and the comparable shoppers, what each reason means, the return
-  window, leaving out gifts, one vote each, and all of both reports. Besides examples, each whole
-  recommendation and the reports' lists are compared with plain models, on random histories that have
-  windows of several lengths, corrections with and without versions, late returns, reordered charts,
-  and products that join and leave cuts.
-- That the choice is given the whole garment's chart in order, the sizes that this product is made in,
-  and what this shopper kept and returned, including their gifts. What they kept is left out of the
-  votes.
-- That a page fails if the shopper's returns can't be read, rather than answer without them.
-- That a product's chart matches its cut's. Both PUTs check it in a serializable transaction, and are
-  raced in a simulation and on the built server. The database doesn't check another program's writes.
-- That a page sees its cut wholly before a change or wholly after it, even if it was waiting its turn.
-- That only counts and the shopper's own size are shown. src/privacy.tests plays a scene in two worlds,
-  and finds that only the order system can tell that a gift was kept or was too large, or what a
-  voter's purchase had for its id, dates and exact reason. Nor can a merchandiser tell who sent a
-  product back, or the storefront which purchase a shopper's own size came from. It doesn't compare
-  timing, or try dropping a size that only a gift was bought in, which gets 409 as for any purchase.
-- That a size stays withheld once its return as too small is acknowledged, through simulated crashes
-  and lost calls, and while its gift flag is being corrected.
-- That a size isn't said to be kept once its purchase's return is acknowledged, through simulated
-  crashes and lost calls, and that a page sees a late return wholly or not at all.
-- All that's said of versions above. The highest stands when reports are shuffled, repeated and raced,
-  and a corrected reason outlasts a late retry through simulated crashes and lost calls.
-- Every route against every role, retries, simultaneous writes, and the limits on sizes and pages.
-- That a rush of pages or reports doesn't hold up the writes, nor a rush on one product or one cut the
-  others' pages, and that reads stay quick when a few accounts have most of the purchases.
-- That pages and reports take about as long in a shop that has outgrown Postgres's statistics as with
-  fresh ones, and that neither strangers' purchases nor a garment's colors slow its page.
+**The rest is only tested,** on a real Postgres:
 
-**Checked at run time**, by the database: a purchase is stored once, its size stays in the chart, its
-window doesn't close before it was made, and no update takes its return back. Once a purchase or a
-return has a version, no update lowers or removes that, or changes the gift flag, moments or reason
-without raising it. A product is in one cut at most.
+- Finding the facts (steps 1 to 3, the charts, and the shopper's own keeps, returns and gifts) and both
+  reports are compared with plain models on random histories.
+- Returns, versions and changes to cuts are raced, and put through simulated crashes and lost calls.
+- Every route is tried with every role's token. Other tests check that replies don't give away a voter's
+  purchase, though they don't compare how long a reply takes.
+- Pages, reports and writes are timed in rushes, and reads in large shops that mislead Postgres's planner.
 
-**Speed.** Answers are computed afresh, in a time that grows with the histories of the shopper and of
-the garment's buyers. These are for two million purchases on four cores, with Postgres's default
-settings, from test/large_shop.py with `SHOPPERS=200000` and test/misleading_shops.py with
-`PURCHASES=2000000`:
+**The database checks some rules at every write.** A purchase is stored once, its size stays in the chart,
+its window doesn't close before it was made, and its return can't be taken back. What has a version
+changes only under a higher one, and a product is in one cut at most. That a product's chart matches its
+cut's is checked by the server alone, and is only tested.
+
+## Speed
+
+Answers are computed afresh, in a time that grows with the histories of the shopper and of the garment's
+buyers. These times are for two million purchases on four cores, with Postgres's default settings. The
+scripts in test/ build shops of that size if you set `SHOPPERS=200000` and `PURCHASES=2000000`.
 
 | Read | Time |
 |-|-|

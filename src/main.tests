@@ -4,11 +4,37 @@ import server/scenarios {
 }
 import server/test_db
 import ./shop {
-  ask_size, buy, buy_and_return, client, delay_in_rush, list_cut, list_product, order_system,
-  send_back, with_pea, with_server,
+  answer, ask_size, buy, buy_and_return, client, delay_in_rush, list_cut, list_product,
+  merchandiser, order_system, send_back, with_example, with_pea, with_server,
 }
 
 with scenarios
+
+test "README.md's examples give the answers that it shows, when they're followed in order" {
+  with_example(() => {
+    expect answer("ann", "coat") == ("L", 3)
+    expect answer("bo", "coat") == ("own L", 2)
+
+    for name in ["ed", "flo", "gus", "hal", "ida"] {
+      _ = buy_and_return("{name}-coat", name, "coat", "M", "too_tight")
+    }
+
+    expect merchandiser()
+      .get("/reports/runs-small")
+      .contains(`"buyers":8,"too_small":5,"too_large":0,"percent_too_small":62}]}`)
+
+    _ = list_product("red", ["M", "L", "XL"])
+    _ = list_cut("pea", ["coat", "red"])
+    expect answer("ann", "red") == ("L", 3)
+
+    _ = buy("ann-coat", "ann", "coat", "L")
+    for (reason, version) in [("other", 1), ("too_small", 2), ("other", 1)] {
+      expect send_back("ann-coat", reason, version).status() == 204
+    }
+
+    expect answer("ann", "coat") == ("ruled_out", 3)
+  })
+}
 
 const roles: List<Text> = ["merchandiser", "order-system", "storefront"]
 

@@ -273,3 +273,5 @@ scripts in test/ build shops of that size if you set `SHOPPERS=200000` and `PURC
 | Those two pages, for a shopper who has kept 2,000 products | 75 ms and 2.6 s |
 | The products' report, with any `limit` | 1 to 2 s |
 | The cuts' report, if every product is in a cut | 2 to 3 s |
+
+On a slower machine with four cores, the best seller's page took about twice as long.

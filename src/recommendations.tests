@@ -241,7 +241,7 @@ test "a size that came back too small stays withheld while its gift flag is bein
 
 test "whatever fails, a size isn't offered once its return as too small has been acknowledged" {
   set_time_limit(5m)
-  with_four_sizes(() => {
+  with_example(() => {
     _ = buy("ann-coat", "ann", "coat", "L")
     (sent, asked) = simulate(() => (send_back("ann-coat", "too_small"), ask_size("ann", "coat")))
     expect becomes_true(5m, () => ask_size("ann", "coat").end is :status(200))

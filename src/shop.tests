@@ -37,14 +37,14 @@ pub fn list_cut(id: Str, products: List<Text>, sizes: List<Text> = ["M", "L", "X
 }
 
 // README.md's first example. Ann kept the shirt in M, and so did three others, who also kept the
-// coat in L. Here each product and cut is named after its id.
+// coat in L. Here each product and cut is named after its id. This asks for no page, so that a
+// simulation can put faults in the first one, which has more to set up.
 pub fn with_example(scene: fn()) {
   with_server(() => {
     _ = list_product("shirt", ["S", "M", "L"])
     _ = list_product("coat", ["M", "L"])
     for name in ["ann", "bo", "cy", "di"] { _ = buy("{name}-shirt", name, "shirt", "M") }
     for name in ["bo", "cy", "di"] { _ = buy("{name}-coat", name, "coat", "L") }
-    expect coat_for_ann() == "L"
     scene()
   })
 }
